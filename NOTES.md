@@ -1,0 +1,14 @@
+# Notes
+
+## Open questions
+- **Is a name that appears twice in a decision one condition?** Here it is, so `a && b || !a && c` has three. Some standards count each appearance. To get that, give each appearance its own name.
+- **Does a rejected report spoil its run?** Here it doesn't. The run's other reports count if its test passes, and reviewers see how many were rejected.
+- **Does a test that fails once and passes later count?** Here the verdict belongs to the run, and is final. The run that passed counts, and the one that failed doesn't.
+
+## Rules that must always hold
+1. The pair that I'm shown for a condition differs in that condition and in the outcome, and agrees on every other condition that both evaluated.
+2. A condition is called uncovered only if the build's evidence has no such pair.
+3. Nothing from another build, or from a test that failed or never finished, is ever used as evidence.
+4. A report is accepted only if its expression could have produced it, and one that it could have produced is never called a contradiction.
+5. If I run the combinations that are suggested for a condition, it becomes covered.
+6. A decision or a run that the server has confirmed is never lost or changed.
