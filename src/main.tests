@@ -1,0 +1,66 @@
+// These tests run the real main on a simulated network, disk and clock.
+import tasks
+import server/scenarios { power_loss, start, write_bytes }
+
+with scenarios
+
+fn with_server(scenario: fn()) {
+  scenarios.run(main, settings: ["--listen", "127.0.0.1:8090"], scenario)
+}
+
+// Sends lines on the named connection, which stays open, and returns the replies.
+fn send(connection: Str, lines: Str) -> Text {
+  write_bytes(connection, "{lines}\n", 10s).bytes().utf8_lossy().trim_end()
+}
+
+// ## Decisions
+
+test "a decision can be uploaded again, but can only differ in another build" {
+  with_server(() => {
+    expect send("ci", "DECISION v1 pace due && !sensed") == "OK due sensed"
+    expect send("ci", "DECISION v1 pace (due&&!sensed)") == "OK due sensed"
+    expect send("ci", "DECISION v1 pace {each("due || !sensed", "sensed && !due")}")
+      == "ERR conflict pace is already due && !sensed"
+    expect send("ci", "DECISION v2 pace due &&")
+      == "ERR expression column 7: expected the name of a condition"
+    expect send("ci", "DECISION v2 pace due") == "OK due"
+  })
+}
+
+test "of two different decisions uploaded at once under one name, just one is accepted" {
+  with_server(() => {
+    replies =
+      simulate(only: [], () => tasks.map_index(2, i => send("ci-{i}", "DECISION v1 d c{i}")))
+    expect replies == ["OK c0", "ERR conflict d is already c0"]
+      or replies == ["ERR conflict d is already c1", "OK c1"]
+  })
+}
+
+test "the deepest expression survives a power failure" {
+  with_server(() => {
+    deepest = "!".repeat(250) + "a" + "|a".repeat(255)
+    expect send("before", "DECISION v1 d {deepest}") == "OK a"
+    power_loss()
+    start([])
+    expect send("after", "DECISION v1 d a") == "ERR conflict d is already {deepest}"
+  })
+}
+
+// ## Connections
+
+test "a line that isn't a request closes the connection, and the lines after it aren't run" {
+  with_server(() => {
+    line = each(
+      "HELLO",
+      "",
+      "DECISION v1 d",
+      "DECISION v\u{1b} d a",
+      "DECISION {"v".repeat(129)} d a",
+      "x".repeat(9000),
+    )
+    reply = write_bytes("stranger", "{line}\nDECISION v1 d a\n", 1s)
+    expect reply.bytes().starts_with("ERR syntax ")
+    expect reply.is_closed()
+    expect send("ci", "DECISION v1 d b") == "OK b"
+  })
+}
