@@ -1,6 +1,7 @@
 // A decision, and how it's read from text such as `sensed && !(noise || refractory)`.
 import scan
-import ./expression { Condition, Expression, max_conditions, Operator }
+import ./evaluation { Condition, max_conditions }
+import ./expression { Expression, Operator }
 import ./rejection { Rejection }
 
 const max_appearances = 256  // of conditions in one expression, counting repeats
