@@ -1,0 +1,31 @@
+fn seen(text: Str) -> Evaluation {
+  (values, outcome) = text.cut(' ')
+  Evaluation.parse(values, outcome else "") else panic("the test has a typo")
+}
+
+test "a pair differs in one condition and in the outcome" {
+  expect supported_condition(seen("TT T"), seen("TF F")) == 1
+  expect supported_condition(seen("TT T"), seen("FF F")) is none
+  expect supported_condition(seen("FT F"), seen("FF F")) is none
+  expect supported_condition(seen("TT T"), seen("TT T")) is none
+}
+
+test "a skipped condition neither spoils a pair nor is supported by it" {
+  expect supported_condition(seen("F-- F"), seen("TFT T")) == 0
+  expect supported_condition(seen("T- F"), seen("TT T")) is none
+}
+
+test "the last of 64 conditions can be supported" {
+  prefix = "T".repeat(63)
+  expect supported_condition(seen("{prefix}T T"), seen("{prefix}F F")) == 63
+}
+
+test "each condition gets the pair that was completed first" {
+  found = find_pairs(["F-- F", "TT- T", "TFT T", "TFF F"].map(text => seen(text)))
+  expect found[0] == Pair { earlier: 0, later: 1 }
+  expect found[1] == Pair { earlier: 1, later: 3 }
+  expect found[2] == Pair { earlier: 2, later: 3 }
+  expect found[3] is none
+}
+
+expect find_pairs([]).all(pair => pair is none)
