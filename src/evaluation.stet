@@ -22,6 +22,8 @@ pub table Value | letter: Str {
 
 pub data Evaluation { evaluated: Conditions, were_true: Conditions, outcome: Bool }
 
+pub Evaluation is Ordered
+
 pub fn Evaluation.value(self, condition: Condition) -> Value {
   if not includes(@evaluated, condition) { return :skipped }
   if includes(@were_true, condition) { :was_true } else { :was_false }

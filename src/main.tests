@@ -46,6 +46,40 @@ test "the deepest expression survives a power failure" {
   })
 }
 
+// ## Runs
+
+test "a bad report is rejected, and the run goes on" {
+  with_server(() => {
+    _ = send("ci", "DECISION v1 pace due && !sensed\nDECISION v2 other x")
+    expect send("rig", "BEGIN v9 brady") == "ERR missing there's no build v9"
+    expect send("rig", "BEGIN v1 brady") == "OK"
+    expect send("rig", "EVAL pace TT T") == "ERR contradiction due && !sensed can't give TT T"
+    expect send("rig", "EVAL pace FT F") == "ERR contradiction due && !sensed can't give FT F"
+    expect send("rig", "EVAL pace T- T") == "ERR contradiction due && !sensed can't give T- T"
+    expect send("rig", "EVAL pace {each("F", "F--")} F") == "ERR values expected 2 values"
+    expect send("rig", "EVAL pace 10 T")
+      == "ERR values a value is T, F or -, and an outcome is T or F"
+    expect send("rig", "EVAL other T T") == "ERR missing v1 has no decision other"
+    expect send("rig", "EVAL pace TF T\nPING\nEND passed") == "OK\nOK\nOK 1"
+  })
+}
+
+test "a report or a verdict outside a run closes the connection" {
+  with_server(() => {
+    _ = send("ci", "DECISION v1 d a")
+    expect send("rig", "BEGIN v1 t\nEND failed") == "OK\nOK 1"
+    expect send("rig", "{each("EVAL d T T", "END passed")}\nPING") == "ERR order no run has begun"
+  })
+}
+
+test "a test whose END is lost or garbled doesn't get the next test's verdict" {
+  with_server(() => {
+    _ = send("ci", "DECISION v1 d a")
+    _ = send("rig", "BEGIN v1 bad\nEVAL d T T\n{each("", "END fai\n")}BEGIN v1 good\nEND passed")
+    expect send("rig-2", "BEGIN v1 t\nEND passed") == "OK\nOK 1"
+  })
+}
+
 // ## Connections
 
 test "a line that isn't a request closes the connection, and the lines after it aren't run" {

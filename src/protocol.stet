@@ -1,8 +1,13 @@
 // The requests, and how each is written as a line.
 import ./rejection { Rejection }
-import ./state { Name }
+import ./state { Name, Verdict }
 
-pub type Request = decision(build: Name, name: Name, source: Text)
+pub type Request =
+  | decision(build: Name, name: Name, source: Text)
+  | begin(build: Name, test: Name)
+  | report(decision: Name, values: Text, outcome: Text)
+  | end(Verdict)
+  | ping
 
 pub fn parse(line: [u8]) -> Request fails Rejection {
   text = printable(line) else fail Rejection(:syntax, "a request is printable ASCII")
@@ -10,6 +15,11 @@ pub fn parse(line: [u8]) -> Request fails Rejection {
   match words {
     ["DECISION", build, name, _, ..] =>
       :decision(parse_name(build), parse_name(name), words[3..].join(" "))
+    ["BEGIN", build, test] => :begin(parse_name(build), parse_name(test))
+    ["EVAL", decision, values, outcome] => :report(parse_name(decision), values, outcome)
+    ["END", "passed"] => :end(:passed)
+    ["END", "failed"] => :end(:failed)
+    ["PING"] => :ping
     else => fail Rejection(:syntax, "unknown command, or the wrong arguments")
   }
 }

@@ -1,10 +1,17 @@
 // Why a request was refused. The client gets "ERR", the reason's name and the detail.
 
-pub type Reason =
-  | syntax      // The line isn't a request.
-  | expression  // The expression can't be parsed, or is too large.
-  | conflict    // The build already has a different decision of that name.
-  | quota       // It would go over one of the limits in README.md.
+// A client may send lines without waiting for replies. If the connection stayed open after a lost
+// or garbled END, the next test's reports and verdict would be taken for this one's.
+pub table Reason | closes_connection: Bool {
+  syntax         | true   // The line isn't a request.
+  order          | true   // BEGIN came inside a run, or EVAL or END outside one.
+  expression     | false  // The expression can't be parsed, or is too large.
+  conflict       | false  // The build already has a different decision of that name.
+  missing        | false  // There's no such build or decision.
+  values         | false  // A report has the wrong letters, or the wrong number of them.
+  contradiction  | false  // The expression couldn't have produced the report.
+  quota          | false  // It would go over one of the limits in README.md.
+}
 
 pub data Rejection { reason: Reason, detail: Text }
 

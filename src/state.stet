@@ -2,17 +2,36 @@
 import server/saved_state
 import server/store
 import ./decision { Decision }
+import ./evaluation { Evaluation }
+import ./open_run { OpenRun }
 import ./rejection { Rejection }
 
 pub const max_name_size = 128
 const max_decisions_per_build = 100_000
+const max_evaluations_per_decision = 65_536  // Finding pairs compares every two of them.
 
-// The name of a build or a decision.
+// The name of a build, a decision or a test.
 pub type Name = Text where 1 <= it.size <= max_name_size
+
+// Each build's runs are numbered from 1, in the order in which they ended.
+pub type RunNumber = Int
+
+pub type Verdict = passed | failed
+
+pub data Run {
+  test: Name,
+  verdict: Verdict,
+  ended: Moment,
+  accepted: Int,  // how many reports
+  rejected: Int,
+}
 
 pub type State {
   // Each decision's source, by build and name. A parsed tree can be too deep for the store.
   decisions: store.Table<(Name, Name), Text> = store.Table(),
+  runs: store.Table<(Name, RunNumber), Run> = store.Table(),
+  // The first passing run that reported each evaluation, by build and decision.
+  evidence: store.Table<(Name, Name, Evaluation), RunNumber> = store.Table(),
 }
 
 pub State is store.Tables
@@ -23,8 +42,29 @@ pub State is saved_state.Stored {
   // This runs after every change, and nothing is saved if a rule is broken.
   fn rules(before: State, after: State, edit tx: saved_state.Tx) {
     only_adds = after.decisions.all_old_rows(before.decisions, _ => false)
+      and after.runs.all_old_rows(before.runs, _ => false)
+      and after.evidence.all_old_rows(before.evidence, _ => false)
     tx.guard_rule("nothing that's saved is changed or removed", only_adds)
+
+    has_passed = after.evidence.all_changes(before.evidence, ((build, _, _), _, row) => {
+      row is some(number) and after.runs.get((build, number))?.verdict == :passed
+    })
+
+    tx.guard_rule("evidence comes from a passing run of its own build", has_passed)
   }
+}
+
+// ## Decisions
+
+// A build exists once it has a decision.
+pub fn State.check_build(self, build: Name) fails Rejection {
+  if @decisions.count_under(build) == 0 { fail Rejection(:missing, "there's no build {build}") }
+}
+
+pub fn State.decision(self, build: Name, name: Name) -> Decision fails Rejection {
+  source =
+    @decisions.get((build, name)) else fail Rejection(:missing, "{build} has no decision {name}")
+  parse_saved(source)
 }
 
 // Uploading the same decision again does nothing, so an upload that was cut off can be repeated.
@@ -47,4 +87,38 @@ pub fn State.add_decision(edit self, build: Name, name: Name, uploaded: Decision
 
 fn parse_saved(source: Str) -> Decision {
   Decision.parse(source) catch _ { panic("a decision is parsed before it's saved") }
+}
+
+// ## Runs
+
+// If this fails, the change that it's in has to be discarded.
+pub fn State.save_run(edit self, run: OpenRun, verdict: Verdict, ended: Moment) -> RunNumber
+    fails Rejection {
+  claim if verdict is :failed { identical(@evidence, old @evidence) }
+
+  number = @runs.count_under(run.build) + 1
+  @runs.insert((run.build, number), Run {
+    test: run.test,
+    verdict,
+    ended,
+    accepted: run.accepted,
+    rejected: run.rejected,
+  })
+
+  if verdict is :failed { return number }
+
+  for report in run.reports {
+    key = (run.build, report.decision, report.evaluation)
+    if @evidence.has(key) { continue }
+    if @evidence.count_under((run.build, report.decision)) >= max_evaluations_per_decision {
+      fail Rejection(
+        :quota,
+        "{report.decision} would have over {max_evaluations_per_decision} different evaluations",
+      )
+    }
+
+    @evidence.insert(key, number)
+  }
+
+  number
 }

@@ -4,6 +4,7 @@ import net
 import server/listener
 import server/rules
 import ./decision { Decision }
+import ./open_run { OpenRun }
 import ./protocol { Request }
 import ./rejection { Rejection }
 import ./state { database }
@@ -11,18 +12,22 @@ import ./state { database }
 const max_line_size = 8_192
 
 pub const options: listener.Options = listener.Options {
+  idle_timeout: 1h,  // A bench test can be quiet for a long time.
   request_read_timeout: 30s,
   shutdown_timeout: 4s,
   files_per_connection: 0,
 }
 
+type Session { run: OpenRun? = none }
+
 pub fn handle_connection(edit connection: listener.Connection) {
+  var session = Session {}
   loop {
     connection.mark_idle()
     line = connection.read_line(max_line_size)
-    reply = respond(protocol.parse(line)) catch e {
+    reply = session.respond(protocol.parse(line)) catch e {
       match e {
-        Rejection(rejection) if rejection.reason is :syntax =>
+        Rejection(rejection) if rejection.reason.closes_connection =>
           return connection.send("{rejection.reply()}\n")
         Rejection(rejection) => rejection.reply()
         error.Error(failure) => {
@@ -42,13 +47,30 @@ pub fn handle_connection(edit connection: listener.Connection) {
   }
 }
 
-fn respond(request: Request) -> Text {
+fn Session.respond(edit self, request: Request) -> Text {
   match request {
     :decision(build, name, source) => {
       uploaded = Decision.parse(source)
       database.change(rules.no_caller(), (state, _) => state.add_decision(build, name, uploaded))
       "OK {uploaded.conditions.join(" ")}"
     }
+    :begin(build, test) => {
+      if @run is not none { fail Rejection(:order, "the last run hasn't ended") }
+      @run = OpenRun.begin(database.state(), build, test)
+      "OK"
+    }
+    :report(name, values, outcome) => {
+      edit run = @run else fail Rejection(:order, "no run has begun")
+      run.report(database.state(), name, values, outcome)
+      "OK"
+    }
+    :end(verdict) => {
+      run = @run.take() else fail Rejection(:order, "no run has begun")
+      number =
+        database.change(rules.no_caller(), (state, tx) => state.save_run(run, verdict, tx.now))
+      "OK {number}"
+    }
+    :ping => "OK"
   }
 }
 

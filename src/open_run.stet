@@ -1,0 +1,59 @@
+// A run that a rig is still streaming. It belongs to the rig's connection, and nothing of it is
+// saved until its verdict is known.
+import ./evaluation { Evaluation }
+import ./rejection { Rejection }
+import ./state { Name, State }
+
+const max_distinct_reports = 100_000
+
+pub data Report { decision: Name, evaluation: Evaluation }
+
+pub type OpenRun {
+  pub readonly build: Name,
+  pub readonly test: Name,
+  pub readonly reports: Set<Report> = Set(),  // the accepted ones, without repeats
+  pub readonly accepted: Int = 0,
+  pub readonly rejected: Int = 0,
+}
+
+pub fn OpenRun.begin(saved: State, build: Name, test: Name) -> OpenRun fails Rejection {
+  saved.check_build(build)
+  OpenRun { build, test }
+}
+
+pub fn OpenRun.report(edit self, saved: State, decision: Name, values: Str, outcome: Str)
+    fails Rejection {
+  claim if fails { identical(@reports, old @reports) }
+
+  @keep(check_report(saved, @build, decision, values, outcome)) catch rejection {
+    @rejected += 1
+    fail rejection
+  }
+
+  @accepted += 1
+}
+
+fn OpenRun.keep(edit self, take report: Report) fails Rejection {
+  if @reports.size >= max_distinct_reports and not @reports.has(report) {
+    fail Rejection(:quota, "a run has at most {max_distinct_reports} different reports")
+  }
+
+  @reports.add(report)
+}
+
+fn check_report(saved: State, build: Name, name: Name, values: Str, outcome: Str) -> Report
+    fails Rejection {
+  decision = saved.decision(build, name)
+  count = decision.conditions.size
+  if values.size != count {
+    fail Rejection(:values, "expected {count.with_noun("value", "values")}")
+  }
+
+  reported = Evaluation.parse(values, outcome)
+    else fail Rejection(:values, "a value is T, F or -, and an outcome is T or F")
+  if not decision.expression.can_produce(reported) {
+    fail Rejection(:contradiction, "{decision.source} can't give {values} {outcome}")
+  }
+
+  Report { decision: name, evaluation: reported }
+}

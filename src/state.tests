@@ -1,0 +1,30 @@
+// These tests break each rule in `State.rules` on purpose, which the commands never do.
+
+const was_true = Evaluation { evaluated: 1, were_true: 1, outcome: true }
+const was_false = Evaluation { evaluated: 1, were_true: 0, outcome: false }
+
+// Returns whether the rules allow this edit, after v1's first run has passed and its second failed.
+fn is_allowed(make_edit: fn(edit State)) -> Bool {
+  var before = State {}
+  for build in ["v1", "v2"] { before.add_decision(build, "d", Decision.parse("a")) }
+  var run = OpenRun.begin(before, "v1", "t")
+  run.report(before, "d", "T", "T")
+  for verdict in Verdict.all { _ = before.save_run(run, verdict, Moment.epoch()) }
+
+  var after = copy before, tx = saved_state.fake_tx("", Moment.epoch())
+  make_edit(edit after)
+  saved_state.run_rules(before, after, edit tx)
+  tx.broken_rule is none
+}
+
+test "evidence can't come from a failed run, or from another build's" {
+  expect is_allowed(state => state.evidence.put(("v1", "d", was_false), 1))
+  expect not is_allowed(state => state.evidence.put(("v1", "d", was_false), 2))
+  expect not is_allowed(state => state.evidence.put(("v2", "d", was_false), 1))
+}
+
+test "nothing that's saved can be changed or removed" {
+  expect not is_allowed(state => state.decisions.put(("v1", "d"), "!a"))
+  expect not is_allowed(state => state.runs.remove(("v1", 2)))
+  expect not is_allowed(state => state.evidence.remove(("v1", "d", was_true)))
+}
