@@ -80,6 +80,110 @@ test "a test whose END is lost or garbled doesn't get the next test's verdict" {
   })
 }
 
+// ## Reviewing
+
+// Streams a whole run of the decision `pace`, and returns the reply to its END.
+fn run_test(build: Str, name: Str, reports: [Str], verdict: Str) -> Text {
+  lines = reports.map(report => "EVAL pace {report}\n").join("")
+  send("rig-{name}", "BEGIN {build} {name}\n{lines}END {verdict}").lines().last() else ""
+}
+
+fn upload_pace(build: Str) {
+  expect send("ci", "DECISION {build} pace due && !sensed") == "OK due sensed"
+}
+
+test "two passing tests of one build make a pair, which later runs don't change" {
+  with_server(() => {
+    upload_pace("v1")
+    _ = send("ci", "DECISION v1 alarm low")
+    expect run_test("v1", "brady", ["TF T"], "passed") == "OK 1"
+    expect run_test("v1", "sinus", ["TT F"], "passed") == "OK 2"
+    expect run_test("v1", "again", ["TT F", "TF T"], "passed") == "OK 3"
+    expect send("reviewer", "COVERAGE v1") == "OK 3\nv1 1/3\nalarm 0/1\npace 1/2"
+    expect send("reviewer", "SHOW v1 pace") == """
+      OK 3
+      due && !sensed
+      due uncovered
+      sensed covered TF T run=1 test=brady / TT F run=2 test=sinus
+      """
+  })
+}
+
+test "a pair isn't completed by another build, a failed or unfinished test, or a rejected report" {
+  with_server(() => {
+    for build in ["v1", "v10"] { upload_pace(build) }
+    expect run_test("v1", "brady", ["TF T"], "passed") == "OK 1"
+    expect run_test("v10", "other", ["TT F"], "passed") == "OK 1"
+    expect run_test("v1", "flaky", ["TT F", "TF T"], "failed") == "OK 2"
+    expect run_test("v1", "flaky", [], "passed") == "OK 3"
+    expect run_test("v1", "wrong", ["FF F"], "passed") == "OK 4"
+    for rig in ["rig-slow", "rig-lost"] {
+      expect send(rig, "BEGIN v1 t\nEVAL pace TT F") == "OK\nOK"
+    }
+
+    scenarios.close("rig-lost")
+    expect send("reviewer", "COVERAGE v1") == "OK 2\nv1 0/2\npace 0/2"
+    expect send("reviewer", "COVERAGE v10") == "OK 2\nv10 0/2\npace 0/2"
+
+    expect send("rig-slow", "END passed") == "OK 5"
+    expect send("reviewer", "COVERAGE v1") == "OK 2\nv1 1/2\npace 1/2"
+  })
+}
+
+test "builds and runs are listed in order, from where the last page ended" {
+  with_server(() => {
+    expect send("reviewer", "BUILDS") == "OK 0"
+    for build in ["v2", "v1", "v10"] { upload_pace(build) }
+    _ = send("ci", "DECISION v1 alarm low")
+    expect send("reviewer", "BUILDS") == "OK 3\nv1\nv10\nv2"
+    expect send("reviewer", "BUILDS v1") == "OK 2\nv10\nv2"
+
+    _ = run_test("v1", "brady", ["TF T", "TF T", "TF F"], "passed")
+    _ = run_test("v1", "noise", [], "failed")
+    _ = run_test("v2", "other", [], "passed")
+    expect runs_without_times("RUNS v1") == [
+      "OK 2",
+      "1 passed test=brady accepted=2 rejected=1",
+      "2 failed test=noise accepted=0 rejected=0",
+    ]
+    expect runs_without_times("RUNS v1 1") == ["OK 1", "2 failed test=noise accepted=0 rejected=0"]
+    expect send("reviewer", each("RUNS v3", "COVERAGE v3", "SHOW v1 d")).starts_with("ERR missing")
+  })
+}
+
+fn runs_without_times(request: Str) -> List<Text> {
+  send("reviewer", request).lines().map(line => copy line.cut_text(" ended=").0)
+}
+
+// ## Races and failures
+
+test "rigs that end at once each get their own number, and their own verdict" {
+  with_server(() => {
+    upload_pace("v1")
+    runs = [("a", "TF T", "passed"), ("b", "F- F", "failed"), ("c", "TT F", "passed")]
+    replies = simulate(
+      only: [],
+      () => tasks.map(runs, ((name, report, verdict)) => run_test("v1", name, [report], verdict)),
+    )
+    expect replies.sorted() == ["OK 1", "OK 2", "OK 3"]
+    expect send("reviewer", "COVERAGE v1") == "OK 2\nv1 1/2\npace 1/2"
+  })
+}
+
+test "whatever fails, a run is saved whole or not at all, and a confirmed one is kept" {
+  with_server(() => {
+    upload_pace("v1")
+    reply = simulate(() => run_test("v1", "all", ["TF T", "TT F", "F- F"], "passed"))
+    power_loss()
+    start([])
+
+    saved = (runs_without_times("RUNS v1")[0], send("reviewer", "COVERAGE v1"))
+    was_saved = saved == ("OK 1", "OK 2\nv1 2/2\npace 2/2")
+    was_dropped = saved == ("OK 0", "OK 2\nv1 0/2\npace 0/2")
+    expect was_saved or (was_dropped and reply != "OK 1")
+  })
+}
+
 // ## Connections
 
 test "a line that isn't a request closes the connection, and the lines after it aren't run" {

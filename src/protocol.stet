@@ -1,13 +1,20 @@
 // The requests, and how each is written as a line.
 import ./rejection { Rejection }
-import ./state { Name, Verdict }
+import ./state { Name, RunNumber, Verdict }
 
 pub type Request =
   | decision(build: Name, name: Name, source: Text)
   | begin(build: Name, test: Name)
   | report(decision: Name, values: Text, outcome: Text)
   | end(Verdict)
+  | query(Query)
   | ping
+
+pub type Query =
+  | builds(after: Name?)
+  | runs(build: Name, after: RunNumber)
+  | coverage(build: Name)
+  | show(build: Name, decision: Name)
 
 pub fn parse(line: [u8]) -> Request fails Rejection {
   text = printable(line) else fail Rejection(:syntax, "a request is printable ASCII")
@@ -19,6 +26,12 @@ pub fn parse(line: [u8]) -> Request fails Rejection {
     ["EVAL", decision, values, outcome] => :report(parse_name(decision), values, outcome)
     ["END", "passed"] => :end(:passed)
     ["END", "failed"] => :end(:failed)
+    ["BUILDS"] => :query(:builds(none))
+    ["BUILDS", after] => :query(:builds(parse_name(after)))
+    ["RUNS", build] => :query(:runs(parse_name(build), 0))
+    ["RUNS", build, after] => :query(:runs(parse_name(build), parse_run_number(after)))
+    ["COVERAGE", build] => :query(:coverage(parse_name(build)))
+    ["SHOW", build, decision] => :query(:show(parse_name(build), parse_name(decision)))
     ["PING"] => :ping
     else => fail Rejection(:syntax, "unknown command, or the wrong arguments")
   }
@@ -31,4 +44,8 @@ fn printable(line: [u8]) -> Str? {
 
 fn parse_name(word: Str) -> Name {
   Name.of(word) else fail Rejection(:syntax, "a name has at most {state.max_name_size} characters")
+}
+
+fn parse_run_number(word: Str) -> RunNumber {
+  word.to_int() else fail Rejection(:syntax, "expected a run's number")
 }

@@ -11,6 +11,7 @@ pub table Reason | closes_connection: Bool {
   values         | false  // A report has the wrong letters, or the wrong number of them.
   contradiction  | false  // The expression couldn't have produced the report.
   quota          | false  // It would go over one of the limits in README.md.
+  down           | true   // The server is full or stopping, or its disk has failed.
 }
 
 pub data Rejection { reason: Reason, detail: Text }

@@ -61,6 +61,21 @@ pub fn State.check_build(self, build: Name) fails Rejection {
   if @decisions.count_under(build) == 0 { fail Rejection(:missing, "there's no build {build}") }
 }
 
+// Returns the builds' names in order, beginning after the given one.
+pub fn State.builds(self, after: Name?, limit: Size) -> List<Name> {
+  var found = List<Name>()
+  while found.size < limit {
+    [(build, _)] = @decisions.all().after(found.last() else after).limit(1).keys() else break
+    found.push(build)
+  }
+
+  found
+}
+
+pub fn State.decision_names(self, build: Name) -> List<Name> {
+  @decisions.all().under(build).map(row => row.key().1)
+}
+
 pub fn State.decision(self, build: Name, name: Name) -> Decision fails Rejection {
   source =
     @decisions.get((build, name)) else fail Rejection(:missing, "{build} has no decision {name}")
@@ -90,6 +105,15 @@ fn parse_saved(source: Str) -> Decision {
 }
 
 // ## Runs
+
+pub fn State.runs_after(
+  self,
+  build: Name,
+  after: RunNumber,
+  limit: Size,
+) -> List<(RunNumber, Run)> {
+  @runs.all().under(build).after((build, after)).limit(limit).map(row => (row.key().1, row.value()))
+}
 
 // If this fails, the change that it's in has to be discarded.
 pub fn State.save_run(edit self, run: OpenRun, verdict: Verdict, ended: Moment) -> RunNumber
@@ -121,4 +145,26 @@ pub fn State.save_run(edit self, run: OpenRun, verdict: Verdict, ended: Moment) 
   }
 
   number
+}
+
+// ## Evidence
+
+// Returns a decision's evidence, oldest first.
+pub fn State.evaluations(self, build: Name, name: Name) -> List<Evaluation> {
+  claim every each: Evaluation {
+    result.has(each) == (@evidence.row((build, name, each)) is not none)
+  }
+
+  rows = @evidence.all().under((build, name)).to_list()
+  rows.sorted_by(((_, number)) => number).map(((key, _)) => key.2)
+}
+
+pub fn State.first_run_with(
+  self,
+  build: Name,
+  name: Name,
+  reported: Evaluation,
+) -> (RunNumber, Run)? {
+  number = try @evidence.get((build, name, reported))
+  (number, @runs.get((build, number)) else panic("evidence is saved along with its run"))
 }

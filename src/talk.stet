@@ -1,12 +1,14 @@
 // Handles one connection. A write gets its reply only once it's on disk.
+import cores
 import error
 import net
 import server/listener
 import server/rules
 import ./decision { Decision }
 import ./open_run { OpenRun }
-import ./protocol { Request }
+import ./protocol { Query, Request }
 import ./rejection { Rejection }
+import ./review
 import ./state { database }
 
 const max_line_size = 8_192
@@ -70,8 +72,19 @@ fn Session.respond(edit self, request: Request) -> Text {
         database.change(rules.no_caller(), (state, tx) => state.save_run(run, verdict, tx.now))
       "OK {number}"
     }
+    :query(query) => answer(query)
     :ping => "OK"
   }
+}
+
+// The search for pairs can take seconds, so other connections are served while it runs.
+fn answer(query: Query) -> Text {
+  saved = database.state()
+  lines = cores.compute(() => review.answer(saved, query))
+    else fail Rejection(:down, "the query was canceled")
+  var reply = "OK {lines.size}"
+  for line in lines { reply.add("\n{line}") }
+  reply
 }
 
 pub fn send_goodbye(socket: net.Conn, reason: listener.EndReason) {

@@ -1,0 +1,77 @@
+// What reviewers read. Each answer is a list of lines, made from the State at one moment.
+import time
+import ./decision { Decision }
+import ./evaluation { Evaluation }
+import ./pairs { find_pairs }
+import ./protocol { Query }
+import ./rejection { Rejection }
+import ./state { Name, RunNumber, State }
+
+const page_size = 1_000
+
+pub fn answer(saved: State, query: Query) -> List<Text> fails Rejection {
+  match query {
+    :builds(after) => saved.builds(after, page_size)
+    :runs(build, after) => runs(saved, build, after)
+    :coverage(build) => coverage(saved, build)
+    :show(build, name) => show(saved, build, name)
+  }
+}
+
+fn runs(saved: State, build: Name, after: RunNumber) -> List<Text> {
+  saved.check_build(build)
+  saved.runs_after(build, after, page_size).map(((number, run)) => {
+    counts = "accepted={run.accepted} rejected={run.rejected}"
+    "{number} {run.verdict.name} test={run.test} {counts} ended={time.format(run.ended)}"
+  })
+}
+
+// The first line is the total for the build.
+fn coverage(saved: State, build: Name) -> List<Text> {
+  saved.check_build(build)
+  var lines = List<Text>(), total_covered = 0, total_conditions = 0
+  for name in saved.decision_names(build) {
+    conditions = saved.decision(build, name).conditions.size
+    covered = find_pairs(saved.evaluations(build, name)).count(pair => pair is not none)
+    lines.push("{name} {covered}/{conditions}")
+    total_covered += covered
+    total_conditions += conditions
+  }
+
+  lines.insert(0, "{build} {total_covered}/{total_conditions}")
+  lines
+}
+
+// The first line is the expression, and then there's one for each condition.
+fn show(saved: State, build: Name, name: Name) -> List<Text> {
+  shown = Subject { saved, build, name, decision: saved.decision(build, name) }
+  evaluations = saved.evaluations(build, name)
+  found = find_pairs(evaluations)
+
+  var lines: List<Text> = [shown.decision.source]
+  for condition, label in shown.decision.conditions {
+    status = match found[condition] {
+      some(pair) => "covered {shown.pair(evaluations[pair.earlier], evaluations[pair.later])}"
+      none => "uncovered"
+    }
+
+    lines.push("{label} {status}")
+  }
+
+  lines
+}
+
+// The decision that's being shown.
+type Subject { saved: read State, build: Name, name: Name, decision: Decision }
+
+fn Subject.pair(self, first: Evaluation, second: Evaluation) -> Text {
+  "{@cite(first)} / {@cite(second)}"
+}
+
+// Writes an evaluation, and the run that it came from.
+fn Subject.cite(self, cited: Evaluation) -> Text {
+  values = cited.format(@decision.conditions.size)
+  (number, run) =
+    @saved.first_run_with(@build, @name, cited) else panic("it came from the evidence")
+  "{values} run={number} test={run.test}"
+}
