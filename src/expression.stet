@@ -42,6 +42,14 @@ pub spec fn Expression.holds(self, inputs: Conditions) -> Bool {
   }
 }
 
+pub spec fn Expression.mentions(self) -> Conditions {
+  match self {
+    :condition(condition) => only(condition)
+    :negation(inner) => inner.mentions()
+    :binary(_, left, right) => left.mentions() | right.mentions()
+  }
+}
+
 // The conditions that C evaluates for these inputs.
 pub spec fn Expression.reaches(self, inputs: Conditions) -> Conditions {
   match self {
