@@ -9,6 +9,17 @@ pub spec fn Setting.allows(self, inputs: Conditions) -> Bool {
   ((inputs ^ @values) & @settled) == 0
 }
 
+// Settles one more condition, as false and as true.
+pub fn Setting.split(self, condition: Condition) -> (Setting, Setting) {
+  claim every inputs: Conditions {
+    if @allows(inputs) { result.0.allows(inputs) or result.1.allows(inputs) }
+  }
+
+  bit = only(condition)
+  settled = @settled | bit
+  (Setting { settled, values: @values & ~bit }, Setting { settled, values: @values | bit })
+}
+
 // What an expression's value might do when the chosen condition goes from false to true.
 pub data Effects { stays_false: Bool, stays_true: Bool, rises: Bool, falls: Bool }
 

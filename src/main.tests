@@ -103,7 +103,7 @@ test "two passing tests of one build make a pair, which later runs don't change"
     expect send("reviewer", "SHOW v1 pace") == """
       OK 3
       due && !sensed
-      due uncovered
+      due uncovered F- F needed / TF T run=1 test=brady
       sensed covered TF T run=1 test=brady / TT F run=2 test=sinus
       """
   })
@@ -127,6 +127,23 @@ test "a pair isn't completed by another build, a failed or unfinished test, or a
 
     expect send("rig-slow", "END passed") == "OK 5"
     expect send("reviewer", "COVERAGE v1") == "OK 2\nv1 1/2\npace 1/2"
+  })
+}
+
+test "suggestions share their combinations, and running them covers the decision" {
+  with_server(() => {
+    _ = send("ci", "DECISION v1 pace a && (b || c) || a && b && dead")
+    expect run_test("v1", "broken", ["TT-- T"], "failed") == "OK 1"
+    expect send("reviewer", "SHOW v1 pace") == """
+      OK 5
+      a && (b || c) || a && b && dead
+      a uncovered F--- F needed / TFT- T needed
+      b uncovered TFF- F needed / TT-- T needed
+      c uncovered TFF- F needed / TFT- T needed
+      dead uncovered impossible
+      """
+    expect run_test("v1", "new", ["F--- F", "TFT- T", "TFF- F", "TT-- T"], "passed") == "OK 2"
+    expect send("reviewer", "COVERAGE v1") == "OK 2\nv1 3/4\npace 3/4"
   })
 }
 

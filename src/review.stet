@@ -6,6 +6,7 @@ import ./pairs { find_pairs }
 import ./protocol { Query }
 import ./rejection { Rejection }
 import ./state { Name, RunNumber, State }
+import ./suggest { suggest }
 
 const page_size = 1_000
 
@@ -48,11 +49,20 @@ fn show(saved: State, build: Name, name: Name) -> List<Text> {
   evaluations = saved.evaluations(build, name)
   found = find_pairs(evaluations)
 
+  // Later suggestions build on earlier ones too, so that fewer new tests are needed in all.
+  var known = copy evaluations
   var lines: List<Text> = [shown.decision.source]
   for condition, label in shown.decision.conditions {
     status = match found[condition] {
       some(pair) => "covered {shown.pair(evaluations[pair.earlier], evaluations[pair.later])}"
-      none => "uncovered"
+      none => match suggest(shown.decision.expression, condition, known) {
+        :pair(first, second) => {
+          known.extend([first, second])
+          "uncovered {shown.pair(first, second)}"
+        }
+        :impossible => "uncovered impossible"
+        :gave_up => "uncovered unsolved"
+      }
     }
 
     lines.push("{label} {status}")
@@ -68,10 +78,9 @@ fn Subject.pair(self, first: Evaluation, second: Evaluation) -> Text {
   "{@cite(first)} / {@cite(second)}"
 }
 
-// Writes an evaluation, and the run that it came from.
+// Writes an evaluation, and the run that it came from if it's part of the evidence.
 fn Subject.cite(self, cited: Evaluation) -> Text {
   values = cited.format(@decision.conditions.size)
-  (number, run) =
-    @saved.first_run_with(@build, @name, cited) else panic("it came from the evidence")
+  (number, run) = @saved.first_run_with(@build, @name, cited) else return "{values} needed"
   "{values} run={number} test={run.test}"
 }
