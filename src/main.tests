@@ -1,16 +1,41 @@
 // These tests run the real main on a simulated network, disk and clock.
 import tasks
-import server/scenarios { power_loss, start, write_bytes }
+import server/scenarios { close, power_loss, start, write_bytes }
 
 with scenarios
 
+const arguments = ["--listen", "127.0.0.1:8090", "--tokens", "tokens"]
+const tokens = """
+  astrid 1 reviewer-0123456789abcdef
+  bench 2 rig-0123456789abcdef
+  jenkins 3 ci-0123456789abcdef
+  """
+
+// Starts the server, and signs in the connections "reviewer", "rig" and "ci".
 fn with_server(scenario: fn()) {
-  scenarios.run(main, settings: ["--listen", "127.0.0.1:8090"], scenario)
+  scenarios.run(main, settings: arguments, files: [("tokens", tokens)], () => {
+    for connection in ["reviewer", "rig", "ci"] { sign_in(connection) }
+    scenario()
+  })
 }
 
 // Sends lines on the named connection, which stays open, and returns the replies.
 fn send(connection: Str, lines: Str) -> Text {
   write_bytes(connection, "{lines}\n", 10s).bytes().utf8_lossy().trim_end()
+}
+
+// The start of the connection's name picks its token, so "rig-2" is a rig.
+fn sign_in(connection: Str) {
+  expect send(connection, "AUTH {connection.cut('-').0}-0123456789abcdef").starts_with("OK ")
+}
+
+fn cut_power_and_restart() {
+  power_loss()
+  start([])
+  for connection in ["reviewer", "ci"] {
+    close(connection)
+    sign_in(connection)
+  }
 }
 
 // ## Decisions
@@ -29,6 +54,7 @@ test "a decision can be uploaded again, but can only differ in another build" {
 
 test "of two different decisions uploaded at once under one name, just one is accepted" {
   with_server(() => {
+    for i in 0..2 { sign_in("ci-{i}") }
     replies =
       simulate(only: [], () => tasks.map_index(2, i => send("ci-{i}", "DECISION v1 d c{i}")))
     expect replies == ["OK c0", "ERR conflict d is already c0"]
@@ -39,10 +65,9 @@ test "of two different decisions uploaded at once under one name, just one is ac
 test "the deepest expression survives a power failure" {
   with_server(() => {
     deepest = "!".repeat(250) + "a" + "|a".repeat(255)
-    expect send("before", "DECISION v1 d {deepest}") == "OK a"
-    power_loss()
-    start([])
-    expect send("after", "DECISION v1 d a") == "ERR conflict d is already {deepest}"
+    expect send("ci", "DECISION v1 d {deepest}") == "OK a"
+    cut_power_and_restart()
+    expect send("ci", "DECISION v1 d a") == "ERR conflict d is already {deepest}"
   })
 }
 
@@ -76,6 +101,7 @@ test "a test whose END is lost or garbled doesn't get the next test's verdict" {
   with_server(() => {
     _ = send("ci", "DECISION v1 d a")
     _ = send("rig", "BEGIN v1 bad\nEVAL d T T\n{each("", "END fai\n")}BEGIN v1 good\nEND passed")
+    sign_in("rig-2")
     expect send("rig-2", "BEGIN v1 t\nEND passed") == "OK\nOK 1"
   })
 }
@@ -83,9 +109,9 @@ test "a test whose END is lost or garbled doesn't get the next test's verdict" {
 // ## Reviewing
 
 // Streams a whole run of the decision `pace`, and returns the reply to its END.
-fn run_test(build: Str, name: Str, reports: [Str], verdict: Str) -> Text {
+fn run_test(rig: Str, build: Str, name: Str, reports: [Str], verdict: Str) -> Text {
   lines = reports.map(report => "EVAL pace {report}\n").join("")
-  send("rig-{name}", "BEGIN {build} {name}\n{lines}END {verdict}").lines().last() else ""
+  send(rig, "BEGIN {build} {name}\n{lines}END {verdict}").lines().last() else ""
 }
 
 fn upload_pace(build: Str) {
@@ -96,9 +122,9 @@ test "two passing tests of one build make a pair, which later runs don't change"
   with_server(() => {
     upload_pace("v1")
     _ = send("ci", "DECISION v1 alarm low")
-    expect run_test("v1", "brady", ["TF T"], "passed") == "OK 1"
-    expect run_test("v1", "sinus", ["TT F"], "passed") == "OK 2"
-    expect run_test("v1", "again", ["TT F", "TF T"], "passed") == "OK 3"
+    expect run_test("rig", "v1", "brady", ["TF T"], "passed") == "OK 1"
+    expect run_test("rig", "v1", "sinus", ["TT F"], "passed") == "OK 2"
+    expect run_test("rig", "v1", "again", ["TT F", "TF T"], "passed") == "OK 3"
     expect send("reviewer", "COVERAGE v1") == "OK 3\nv1 1/3\nalarm 0/1\npace 1/2"
     expect send("reviewer", "SHOW v1 pace") == """
       OK 3
@@ -112,16 +138,17 @@ test "two passing tests of one build make a pair, which later runs don't change"
 test "a pair isn't completed by another build, a failed or unfinished test, or a rejected report" {
   with_server(() => {
     for build in ["v1", "v10"] { upload_pace(build) }
-    expect run_test("v1", "brady", ["TF T"], "passed") == "OK 1"
-    expect run_test("v10", "other", ["TT F"], "passed") == "OK 1"
-    expect run_test("v1", "flaky", ["TT F", "TF T"], "failed") == "OK 2"
-    expect run_test("v1", "flaky", [], "passed") == "OK 3"
-    expect run_test("v1", "wrong", ["FF F"], "passed") == "OK 4"
+    expect run_test("rig", "v1", "brady", ["TF T"], "passed") == "OK 1"
+    expect run_test("rig", "v10", "other", ["TT F"], "passed") == "OK 1"
+    expect run_test("rig", "v1", "flaky", ["TT F", "TF T"], "failed") == "OK 2"
+    expect run_test("rig", "v1", "flaky", [], "passed") == "OK 3"
+    expect run_test("rig", "v1", "wrong", ["FF F"], "passed") == "OK 4"
     for rig in ["rig-slow", "rig-lost"] {
+      sign_in(rig)
       expect send(rig, "BEGIN v1 t\nEVAL pace TT F") == "OK\nOK"
     }
 
-    scenarios.close("rig-lost")
+    close("rig-lost")
     expect send("reviewer", "COVERAGE v1") == "OK 2\nv1 0/2\npace 0/2"
     expect send("reviewer", "COVERAGE v10") == "OK 2\nv10 0/2\npace 0/2"
 
@@ -133,7 +160,7 @@ test "a pair isn't completed by another build, a failed or unfinished test, or a
 test "suggestions share their combinations, and running them covers the decision" {
   with_server(() => {
     _ = send("ci", "DECISION v1 pace a && (b || c) || a && b && dead")
-    expect run_test("v1", "broken", ["TT-- T"], "failed") == "OK 1"
+    expect run_test("rig", "v1", "broken", ["TT-- T"], "failed") == "OK 1"
     expect send("reviewer", "SHOW v1 pace") == """
       OK 5
       a && (b || c) || a && b && dead
@@ -142,7 +169,8 @@ test "suggestions share their combinations, and running them covers the decision
       c uncovered TFF- F needed / TFT- T needed
       dead uncovered impossible
       """
-    expect run_test("v1", "new", ["F--- F", "TFT- T", "TFF- F", "TT-- T"], "passed") == "OK 2"
+    expect run_test("rig", "v1", "new", ["F--- F", "TFT- T", "TFF- F", "TT-- T"], "passed")
+      == "OK 2"
     expect send("reviewer", "COVERAGE v1") == "OK 2\nv1 3/4\npace 3/4"
   })
 }
@@ -155,15 +183,16 @@ test "builds and runs are listed in order, from where the last page ended" {
     expect send("reviewer", "BUILDS") == "OK 3\nv1\nv10\nv2"
     expect send("reviewer", "BUILDS v1") == "OK 2\nv10\nv2"
 
-    _ = run_test("v1", "brady", ["TF T", "TF T", "TF F"], "passed")
-    _ = run_test("v1", "noise", [], "failed")
-    _ = run_test("v2", "other", [], "passed")
+    _ = run_test("rig", "v1", "brady", ["TF T", "TF T", "TF F"], "passed")
+    _ = run_test("rig", "v1", "noise", [], "failed")
+    _ = run_test("rig", "v2", "other", [], "passed")
     expect runs_without_times("RUNS v1") == [
       "OK 2",
-      "1 passed test=brady accepted=2 rejected=1",
-      "2 failed test=noise accepted=0 rejected=0",
+      "1 passed test=brady rig=bench accepted=2 rejected=1",
+      "2 failed test=noise rig=bench accepted=0 rejected=0",
     ]
-    expect runs_without_times("RUNS v1 1") == ["OK 1", "2 failed test=noise accepted=0 rejected=0"]
+    expect runs_without_times("RUNS v1 1")
+      == ["OK 1", "2 failed test=noise rig=bench accepted=0 rejected=0"]
     expect send("reviewer", each("RUNS v3", "COVERAGE v3", "SHOW v1 d")).starts_with("ERR missing")
   })
 }
@@ -178,9 +207,13 @@ test "rigs that end at once each get their own number, and their own verdict" {
   with_server(() => {
     upload_pace("v1")
     runs = [("a", "TF T", "passed"), ("b", "F- F", "failed"), ("c", "TT F", "passed")]
+    for (name, _, _) in runs { sign_in("rig-{name}") }
     replies = simulate(
       only: [],
-      () => tasks.map(runs, ((name, report, verdict)) => run_test("v1", name, [report], verdict)),
+      () => tasks.map(
+        runs,
+        ((name, report, verdict)) => run_test("rig-{name}", "v1", name, [report], verdict),
+      ),
     )
     expect replies.sorted() == ["OK 1", "OK 2", "OK 3"]
     expect send("reviewer", "COVERAGE v1") == "OK 2\nv1 1/2\npace 1/2"
@@ -190,9 +223,8 @@ test "rigs that end at once each get their own number, and their own verdict" {
 test "whatever fails, a run is saved whole or not at all, and a confirmed one is kept" {
   with_server(() => {
     upload_pace("v1")
-    reply = simulate(() => run_test("v1", "all", ["TF T", "TT F", "F- F"], "passed"))
-    power_loss()
-    start([])
+    reply = simulate(() => run_test("rig", "v1", "all", ["TF T", "TT F", "F- F"], "passed"))
+    cut_power_and_restart()
 
     saved = (runs_without_times("RUNS v1")[0], send("reviewer", "COVERAGE v1"))
     was_saved = saved == ("OK 1", "OK 2\nv1 2/2\npace 2/2")
@@ -213,9 +245,51 @@ test "a line that isn't a request closes the connection, and the lines after it 
       "DECISION {"v".repeat(129)} d a",
       "x".repeat(9000),
     )
-    reply = write_bytes("stranger", "{line}\nDECISION v1 d a\n", 1s)
+    sign_in("ci-2")
+    reply = write_bytes("ci-2", "{line}\nDECISION v1 d a\n", 1s)
     expect reply.bytes().starts_with("ERR syntax ")
     expect reply.is_closed()
     expect send("ci", "DECISION v1 d b") == "OK b"
+  })
+}
+
+test "nothing is served before a good token" {
+  with_server(() => {
+    expect send("stranger", "BUILDS\nBUILDS") == "ERR denied begin with AUTH and a token"
+    expect send("guesser", "AUTH astrid\nBUILDS") == "ERR denied wrong token"
+  })
+}
+
+test "only an uploader adds decisions, and only a rig adds runs" {
+  with_server(() => {
+    upload_pace("v1")
+    (who, lines) = each(
+      ("reviewer", "DECISION v1 d a"),
+      ("rig", "DECISION v1 d a"),
+      ("reviewer", "BEGIN v1 t\nEND passed"),
+      ("ci", "BEGIN v1 t\nEND passed"),
+    )
+    expect send(who, lines).starts_with("ERR denied")
+
+    sign_in("reviewer-2")
+    expect send("reviewer-2", "RUNS v1\nCOVERAGE v1") == "OK 0\nOK 2\nv1 0/2\npace 0/2"
+  })
+}
+
+test "a rig can be quiet for most of an hour in the middle of a run" {
+  with_server(() => {
+    upload_pace("v1")
+    expect send("rig", "BEGIN v1 soak") == "OK"
+    scenarios.wait(55m)
+    expect send("rig", "END passed") == "OK 1"
+  })
+}
+
+test "the server doesn't start unless each name has one known role" {
+  listed = each("ann 4 0123456789abcdef\n", "ann 1 0123456789abcdef\nann 2 fedcba9876543210\n")
+  scenarios.run(main, autostart: false, files: [("tokens", listed)], () => {
+    ended = scenarios.run_command(arguments.join(" "))
+    expect ended.exit_code == 2
+    expect ended.stderr.contains("role")
   })
 }

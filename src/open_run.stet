@@ -11,14 +11,15 @@ pub data Report { decision: Name, evaluation: Evaluation }
 pub type OpenRun {
   pub readonly build: Name,
   pub readonly test: Name,
+  pub readonly rig: Text,
   pub readonly reports: Set<Report> = Set(),  // the accepted ones, without repeats
   pub readonly accepted: Int = 0,
   pub readonly rejected: Int = 0,
 }
 
-pub fn OpenRun.begin(saved: State, build: Name, test: Name) -> OpenRun fails Rejection {
+pub fn OpenRun.begin(saved: State, build: Name, test: Name, rig: Str) -> OpenRun fails Rejection {
   saved.check_build(build)
-  OpenRun { build, test }
+  OpenRun { build, test, rig }
 }
 
 pub fn OpenRun.report(edit self, saved: State, decision: Name, values: Str, outcome: Str)

@@ -16,6 +16,13 @@ pub type Query =
   | coverage(build: Name)
   | show(build: Name, decision: Name)
 
+// Returns the token from a connection's first line.
+pub fn parse_auth(line: [u8]) -> Text fails Rejection {
+  some(["AUTH", token]) = printable(line).map(text => text.words().list())
+    else fail Rejection(:denied, "begin with AUTH and a token")
+  token
+}
+
 pub fn parse(line: [u8]) -> Request fails Rejection {
   text = printable(line) else fail Rejection(:syntax, "a request is printable ASCII")
   words = text.words().list()

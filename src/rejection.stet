@@ -4,6 +4,7 @@
 // or garbled END, the next test's reports and verdict would be taken for this one's.
 pub table Reason | closes_connection: Bool {
   syntax         | true   // The line isn't a request.
+  denied         | true   // The client hasn't signed in, or its role doesn't allow the request.
   order          | true   // BEGIN came inside a run, or EVAL or END outside one.
   expression     | false  // The expression can't be parsed, or is too large.
   conflict       | false  // The build already has a different decision of that name.

@@ -23,7 +23,8 @@ fn runs(saved: State, build: Name, after: RunNumber) -> List<Text> {
   saved.check_build(build)
   saved.runs_after(build, after, page_size).map(((number, run)) => {
     counts = "accepted={run.accepted} rejected={run.rejected}"
-    "{number} {run.verdict.name} test={run.test} {counts} ended={time.format(run.ended)}"
+    origin = "test={run.test} rig={run.rig}"
+    "{number} {run.verdict.name} {origin} {counts} ended={time.format(run.ended)}"
   })
 }
 

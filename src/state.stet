@@ -20,6 +20,7 @@ pub type Verdict = passed | failed
 
 pub data Run {
   test: Name,
+  rig: Text,
   verdict: Verdict,
   ended: Moment,
   accepted: Int,  // how many reports
@@ -123,6 +124,7 @@ pub fn State.save_run(edit self, run: OpenRun, verdict: Verdict, ended: Moment) 
   number = @runs.count_under(run.build) + 1
   @runs.insert((run.build, number), Run {
     test: run.test,
+    rig: run.rig,
     verdict,
     ended,
     accepted: run.accepted,

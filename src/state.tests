@@ -7,7 +7,7 @@ const was_false = Evaluation { evaluated: 1, were_true: 0, outcome: false }
 fn is_allowed(make_edit: fn(edit State)) -> Bool {
   var before = State {}
   for build in ["v1", "v2"] { before.add_decision(build, "d", Decision.parse("a")) }
-  var run = OpenRun.begin(before, "v1", "t")
+  var run = OpenRun.begin(before, "v1", "t", "bench")
   run.report(before, "d", "T", "T")
   for verdict in Verdict.all { _ = before.save_run(run, verdict, Moment.epoch()) }
 

@@ -4,6 +4,7 @@ import error
 import net
 import server/listener
 import server/rules
+import ./access { Accounts, Client }
 import ./decision { Decision }
 import ./open_run { OpenRun }
 import ./protocol { Query, Request }
@@ -12,18 +13,29 @@ import ./review
 import ./state { database }
 
 const max_line_size = 8_192
+const signed_in_idle_timeout = 1h  // A bench test can be quiet for a long time.
 
 pub const options: listener.Options = listener.Options {
-  idle_timeout: 1h,  // A bench test can be quiet for a long time.
   request_read_timeout: 30s,
   shutdown_timeout: 4s,
   files_per_connection: 0,
 }
 
-type Session { run: OpenRun? = none }
+type Session { client: Client, run: OpenRun? = none }
 
-pub fn handle_connection(edit connection: listener.Connection) {
-  var session = Session {}
+pub fn handle_connection(edit connection: listener.Connection, accounts: Accounts) {
+  connection.mark_idle()
+  first_line = connection.read_line(max_line_size)
+  client = accounts.sign_in(connection.socket, protocol.parse_auth(first_line)) catch rejection {
+    return connection.send("{rejection.reply()}\n")
+  }
+
+  connection.send("OK {client.name}\n")
+  connection.idle_timeout = signed_in_idle_timeout
+  serve_requests(edit connection, Session { client })
+}
+
+fn serve_requests(edit connection: listener.Connection, take session: Session) {
   loop {
     connection.mark_idle()
     line = connection.read_line(max_line_size)
@@ -50,6 +62,7 @@ pub fn handle_connection(edit connection: listener.Connection) {
 }
 
 fn Session.respond(edit self, request: Request) -> Text {
+  @client.check_may(request)
   match request {
     :decision(build, name, source) => {
       uploaded = Decision.parse(source)
@@ -58,7 +71,7 @@ fn Session.respond(edit self, request: Request) -> Text {
     }
     :begin(build, test) => {
       if @run is not none { fail Rejection(:order, "the last run hasn't ended") }
-      @run = OpenRun.begin(database.state(), build, test)
+      @run = OpenRun.begin(database.state(), build, test, @client.name)
       "OK"
     }
     :report(name, values, outcome) => {
