@@ -3,7 +3,7 @@ import server/saved_state
 import server/store
 import ./decision { Decision }
 import ./evaluation { Evaluation }
-import ./open_run { OpenRun }
+import ./open_run { OpenRun, Report }
 import ./rejection { Rejection }
 
 pub const max_name_size = 128
@@ -121,6 +121,17 @@ pub fn State.save_run(edit self, run: OpenRun, verdict: Verdict, ended: Moment) 
     fails Rejection {
   claim if verdict is :failed { identical(@evidence, old @evidence) }
 
+  // A run that passed adds all of its reports to its own build, and nothing else to any build.
+  claim if succeeds and verdict is :passed {
+    every build: Name {
+      every report: Report {
+        @has_evidence(build, report)
+          == ((old self).has_evidence(build, report)
+            or (build == run.build and run.reports.has(report)))
+      }
+    }
+  }
+
   number = @runs.count_under(run.build) + 1
   @runs.insert((run.build, number), Run {
     test: run.test,
@@ -134,6 +145,14 @@ pub fn State.save_run(edit self, run: OpenRun, verdict: Verdict, ended: Moment) 
   if verdict is :failed { return number }
 
   for report in run.reports {
+    invariant every build: Name {
+      every each: Report {
+        @has_evidence(build, each)
+          == ((old self).has_evidence(build, each)
+            or (build == run.build and run.reports.has(each) and not _rest.has(each)))
+      }
+    }
+
     key = (run.build, report.decision, report.evaluation)
     if @evidence.has(key) { continue }
     if @evidence.count_under((run.build, report.decision)) >= max_evaluations_per_decision {
@@ -150,6 +169,10 @@ pub fn State.save_run(edit self, run: OpenRun, verdict: Verdict, ended: Moment) 
 }
 
 // ## Evidence
+
+pub spec fn State.has_evidence(self, build: Name, report: Report) -> Bool {
+  @evidence.row((build, report.decision, report.evaluation)) is not none
+}
 
 // Returns a decision's evidence, oldest first.
 pub fn State.evaluations(self, build: Name, name: Name) -> List<Evaluation> {
