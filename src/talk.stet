@@ -19,6 +19,7 @@ pub const options: listener.Options = listener.Options {
   request_read_timeout: 30s,
   shutdown_timeout: 4s,
   files_per_connection: 0,
+  memory_per_connection: 1 << 20,  // An open run usually has a few thousand different reports.
 }
 
 type Session { client: Client, run: OpenRun? = none }

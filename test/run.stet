@@ -1,0 +1,123 @@
+// Runs the built server on real sockets, with many rigs and with each quota filled.
+import exec
+import io
+import net
+import settings
+import tasks
+import server/listener { Connection }
+
+const batch_size = 200  // lines that are sent before their replies are read
+
+fn main() {
+  program = Env.get("PROGRAM") else panic("PROGRAM isn't set")
+  port = settings.port("PORT") else panic("PORT isn't set")
+  io.save("tokens", "rig 2 rig-0123456789abcdef\nci 3 ci-0123456789abcdef\n")
+  command = exec.any_program(program, ["--listen", "127.0.0.1:{port}", "--tokens", "tokens"])
+  :started(server) = exec.start(command, exec.Start { output: :pipe, error: :inherit })
+    else panic("the server didn't start")
+  if Exec.stream(server, :output)?.next() is none { panic("the server didn't listen") }
+
+  many_rigs(port)
+  fullest_decision(port)
+  largest_run(port)
+
+  if exec.stop(server, :term, 10s) is not :exited(0) { panic("the server didn't stop cleanly") }
+}
+
+// Each of 65 rigs reports one of the evaluations that a chain of 64 conditions needs, 16 times.
+fn many_rigs(port: net.Port) {
+  var ci = sign_in(port, "ci")
+  check(edit ci, "DECISION many d {chain(64, "&&")}", "OK c0 c1")
+  _ = tasks.map_index(65, trues => {
+    report = if trues == 64 {
+      "T".repeat(64) + " T"
+    } else {
+      ("T".repeat(trues) + "F").pad_end(64, '-') + " F"
+    }
+
+    var rig = sign_in(port, "rig")
+    for _ in 0..16 {
+      send_all(edit rig, ["BEGIN many t{trues}", "EVAL d {report}", "END passed"])
+    }
+  })
+
+  check_listing(edit ci, "COVERAGE many", 2, "many 64/64")
+  check_listing(edit ci, "RUNS many", 1000, "1 passed")
+  check_listing(edit ci, "RUNS many 1000", 40, "1001 passed")
+}
+
+fn fullest_decision(port: net.Port) {
+  var ci = sign_in(port, "ci"), rig = sign_in(port, "rig")
+  check(edit ci, "DECISION full d {chain(64, "^")}", "OK c0 c1")
+  check(edit rig, "BEGIN full exhaustive", "OK")
+  send_all(edit rig, List.filled_by(65_536, inputs => parity_report("d", inputs)))
+  check(edit rig, "END passed", "OK 1")
+
+  send_all(edit rig, ["BEGIN full one-more", parity_report("d", 65_536)])
+  check(edit rig, "END passed", "ERR quota")
+  send_all(edit rig, ["BEGIN full repeat", parity_report("d", 0)])
+  check(edit rig, "END passed", "OK 2")
+
+  check_listing(edit ci, "COVERAGE full", 2, "full 16/64")
+  check_listing(edit ci, "SHOW full d", 65, "c0^c1")
+}
+
+// The names are as long as they can be, since every row of evidence has two of them.
+fn largest_run(port: net.Port) {
+  var ci = sign_in(port, "ci"), rig = sign_in(port, "rig")
+  build = "b".repeat(128)
+  names = List.filled_by(100, i => i.zero_pad(128))
+  send_all(edit ci, names.map(name => "DECISION {build} {name} {chain(64, "^")}"))
+  check(edit rig, "BEGIN {build} soak", "OK")
+  for name in names {
+    send_all(edit rig, List.filled_by(1000, inputs => parity_report(name, inputs)))
+  }
+
+  check(edit rig, parity_report(names[0], 1000), "ERR quota")
+  check(edit rig, parity_report(names[0], 999), "OK")
+  check(edit rig, "END passed", "OK 1")
+  check_listing(edit ci, "COVERAGE {build}", 101, "{build} 1000/6400")
+}
+
+fn chain(count: Size, operator: Str) -> Text { List.filled_by(count, i => "c{i}").join(operator) }
+
+fn parity_report(decision: Str, inputs: Size) -> Text {
+  outcome = if inputs.count_ones() % 2 == 1 { "T" } else { "F" }
+  values = inputs.to_radix(2, 64).replace("0", "F").replace("1", "T")
+  "EVAL {decision} {values} {outcome}"
+}
+
+// ## A client
+
+type Client { socket: net.Conn, connection: Connection }
+
+fn sign_in(port: net.Port, name: Str) -> Client {
+  socket = net.connect("127.0.0.1", port)
+  connection = listener.wrap_outgoing(socket.id(), 2m)
+  var client = Client { socket, connection }
+  check(edit client, "AUTH {name}-0123456789abcdef", "OK {name}")
+  client
+}
+
+fn check(edit client: Client, request: Str, reply_start: Str) {
+  client.connection.send("{request}\n")
+  expect_line(edit client, reply_start)
+}
+
+fn check_listing(edit client: Client, request: Str, lines: Size, first_line_start: Str) {
+  check(edit client, request, "OK {lines}")
+  expect_line(edit client, first_line_start)
+  for _ in 1..lines { client.connection.skip_line() }
+}
+
+fn send_all(edit client: Client, requests: [Text]) {
+  for batch in requests.chunks(batch_size) {
+    client.connection.send("{batch.join("\n")}\n")
+    for _ in batch { expect_line(edit client, "OK") }
+  }
+}
+
+fn expect_line(edit client: Client, start: Str) {
+  line = client.connection.read_line(16_384).utf8_lossy()
+  if not line.starts_with(start) { panic("expected {start}, but got {line}") }
+}
