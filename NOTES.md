@@ -12,3 +12,12 @@
 4. A report is accepted only if its expression could have produced it, and one that it could have produced is never called a contradiction.
 5. If I run the combinations that are suggested for a condition, it becomes covered.
 6. A decision or a run that the server has confirmed is never lost or changed.
+
+## Other rules
+- A build's decision can't be changed. Uploading it again is fine if only spaces or redundant parentheses differ. To correct one, upload under a new build name.
+- A build exists from its first decision, and can be given more at any time. Its total counts only the decisions that have been uploaded.
+- A skipped condition has no value, so a pair has to have its chosen condition true in one evaluation and false in the other.
+- A report contradicts its expression if it evaluates a condition that would have been skipped, or the reverse, even when its outcome is right.
+- The two halves of a pair may come from one run or from two. Each cites the first passing run that reported it, and once a condition is covered, later runs don't change its pair.
+- A run that would take a decision over its limit of evaluations is refused whole at END, and isn't listed. Nor is a run that never ended.
+- A role belongs to a name, and so to each of that name's tokens. The server doesn't start unless each name has exactly one of the roles 1, 2 and 3.
