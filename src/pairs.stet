@@ -34,12 +34,6 @@ proof fn only_member(set: Conditions, chosen: Condition) {
   claim (set == only(chosen))
     == (includes(set, chosen)
       and every other in 0..max_conditions { other == chosen or not includes(set, other) })
-
-  rest = set & ~only(chosen)
-  if rest != 0 {
-    other = rest.trailing_zeros()
-    prove other < max_conditions and other != chosen and includes(set, other)
-  }
 }
 
 // A pair supports one condition at most.
@@ -67,13 +61,7 @@ pub fn find_pairs(evaluations: [Evaluation]) -> List<Pair?> {
 
   var found: List<Pair?> = List.filled(max_conditions, none)
   for later in 0..evaluations.size {
-    invariant found.size == max_conditions
-    invariant every chosen in 0..max_conditions {
-      is_right(found[chosen], evaluations, later, chosen)
-    }
-
     for earlier in 0..later {
-      invariant found.size == max_conditions
       invariant every chosen in 0..max_conditions {
         is_right(found[chosen], evaluations, later, chosen)
       }
