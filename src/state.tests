@@ -1,4 +1,4 @@
-// These tests break each rule in `State.rules` on purpose, which the commands never do.
+// These tests fill a quota, and break each rule in `State.rules`, which the commands never do.
 
 const was_true = Evaluation { evaluated: 1, were_true: 1, outcome: true }
 const was_false = Evaluation { evaluated: 1, were_true: 0, outcome: false }
@@ -27,4 +27,17 @@ test "nothing that's saved can be changed or removed" {
   expect not is_allowed(state => state.decisions.put(("v1", "d"), "!a"))
   expect not is_allowed(state => state.runs.remove(("v1", 2)))
   expect not is_allowed(state => state.evidence.remove(("v1", "d", was_true)))
+}
+
+test "a full build refuses a new decision, but not a repeat or another build's" {
+  set_time_limit(120s)
+  var state = State {}
+  uploaded = Decision.parse("a")
+  for number in 0..100_000 { state.add_decision("v1", "d{number}", uploaded) }
+
+  expect state.add_decision("v1", "extra", uploaded) fails Rejection { reason: :quota, .. }
+  state.add_decision("v1", "d0", uploaded)
+  state.add_decision("v2", "extra", uploaded)
+  expect state.builds(none, 1) == ["v1"]
+  expect state.builds("v1", 1) == ["v2"]
 }
