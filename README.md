@@ -70,7 +70,7 @@ A request is one line of printable ASCII words, and the reply is `OK …` or `ER
 
 **An error** of `syntax`, `denied`, `order` or `down` closes the connection. The others are `expression`, `conflict`, `missing`, `values`, `contradiction` and `quota`.
 
-**Limits.** A line has 8,192 bytes, and the name of a build, a decision or a test 128. An expression has 64 conditions, which appear 256 times in all. A build has 100,000 decisions, each with 65,536 different evaluations. A run has 100,000 different reports, and any number of repeats.
+**Limits.** A line has 8,192 bytes, and the name of a build, a decision or a test 128. An expression has 64 conditions, which appear 256 times in all, each inside at most 1,024 `(` and `!` together. A build has 100,000 decisions, each with 65,536 different evaluations. A run has 100,000 different reports, and any number of repeats.
 
 ## What's proved
 - The check of a report passes exactly when some inputs make the expression evaluate just those conditions, with those values and that outcome.

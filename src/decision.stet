@@ -4,7 +4,9 @@ import ./evaluation { Condition, max_conditions }
 import ./expression { Expression, Operator }
 import ./rejection { Rejection }
 
+// Saved decisions are parsed again when they're read, so these limits must never be lowered.
 const max_appearances = 256  // of conditions in one expression, counting repeats
+const max_nesting = 1_024    // how many `(` and `!` a condition may be inside
 
 const name_bytes = ascii_set_where(c => c is 'a'..='z' | 'A'..='Z' | '0'..='9' | '_' | '.')
 
@@ -36,7 +38,8 @@ fn Parser.whole_expression(edit self) -> Expression {
 
 // Reads operands for as long as the operators between them have a precedence over `above`.
 fn Parser.operations(edit self, above: Int) -> Expression {
-  max_depth 256
+  // Each further call takes a `(` or an operand, so an expression within those limits has room.
+  max_depth max_nesting + max_appearances
 
   var left = @operand()
   while @peek_operator() is some(operator) and operator.precedence > above {
@@ -54,7 +57,7 @@ fn Parser.peek_operator(edit self) -> Operator? {
 }
 
 fn Parser.operand(edit self) -> Expression {
-  max_depth 256
+  max_depth max_nesting + 1
 
   if @input.eat_token("!") { return :negation(@operand()) }
   if not @input.eat_token("(") { return :condition(@condition()) }

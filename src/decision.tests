@@ -36,4 +36,17 @@ test "an expression's size is limited" {
   expect complaint(each("(", "!").repeat(5000)) == "it's nested too deeply"
 }
 
+test "a condition can be inside 1,024 parentheses and negations, and no more" {
+  (open, close) = each(("(", ")"), ("!", ""), ("!(", ")"))
+  levels = 1024 / open.size
+  expect complaint(open.repeat(levels) + "a" + close.repeat(levels)) == "none"
+  expect complaint(open.repeat(levels) + "!a" + close.repeat(levels)) == "it's nested too deeply"
+}
+
+test "all 256 appearances can be nested to the right, even at the limit on nesting" {
+  nested = List.filled_by(256, i => "c{i % 64}").join("&&(") + ")".repeat(255)
+  spare = each(0, 1024 - 255)
+  expect complaint("(".repeat(spare) + nested + ")".repeat(spare)) == "none"
+}
+
 test "any text is either parsed or rejected" (source: Text) { _ = complaint(source) }

@@ -64,7 +64,7 @@ test "of two different decisions uploaded at once under one name, just one is ac
 
 test "the deepest expression survives a power failure" {
   with_server(() => {
-    deepest = "!".repeat(250) + "a" + "|a".repeat(255)
+    deepest = "!".repeat(1024) + "a" + "|a".repeat(255)
     expect send("ci", "DECISION v1 d {deepest}") == "OK a"
     cut_power_and_restart()
     expect send("ci", "DECISION v1 d a") == "ERR conflict d is already {deepest}"

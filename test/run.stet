@@ -18,6 +18,7 @@ fn main() {
   if Exec.stream(server, :output)?.next() is none { panic("the server didn't listen") }
 
   many_rigs(port)
+  deepest_decisions(port)
   fullest_decision(port)
   largest_run(port)
 
@@ -44,6 +45,20 @@ fn many_rigs(port: net.Port) {
   check_listing(edit ci, "COVERAGE many", 2, "many 64/64")
   check_listing(edit ci, "RUNS many", 1000, "1 passed")
   check_listing(edit ci, "RUNS many 1000", 40, "1001 passed")
+}
+
+// Each command recurses on an expression, so these show that the real stacks are deep enough.
+fn deepest_decisions(port: net.Port) {
+  var ci = sign_in(port, "ci"), rig = sign_in(port, "rig")
+  nested = List.filled_by(256, i => "c{i % 64}").join("&&(") + ")".repeat(255)
+  bracketed = "(".repeat(769) + nested + ")".repeat(769)
+  negated = "!".repeat(768) + "({nested})"
+  for number, source in [bracketed, negated] {
+    check(edit ci, "DECISION deep d{number} {source}", "OK c0 c1")
+    check(edit ci, "DECISION deep d{number} {source}", "OK c0 c1")  // This compares the two trees.
+    send_all(edit rig, ["BEGIN deep t", "EVAL d{number} {"T".repeat(64)} T", "END passed"])
+    check_listing(edit ci, "SHOW deep d{number}", 65, source)
+  }
 }
 
 fn fullest_decision(port: net.Port) {
