@@ -55,6 +55,8 @@ pub State is saved_state.Stored {
   }
 }
 
+pub fn State.new() -> State { State {} }
+
 // ## Decisions
 
 // A build exists once it has a decision.
