@@ -29,12 +29,33 @@ pub fn Evaluation.value(self, condition: Condition) -> Value {
   if includes(@were_true, condition) { :was_true } else { :was_false }
 }
 
+// The evaluation has just these letters for its conditions, and nothing for any further ones.
+pub spec fn Evaluation.is_spelled(self, letters: [u8]) -> Bool {
+  letters.size <= max_conditions and every condition in 0..max_conditions {
+    letter = letters.get(condition) else '-'
+    letter is 'T' | 'F' | '-'
+      and includes(@evaluated, condition) == (letter != '-')
+      and includes(@were_true, condition) == (letter == 'T')
+  }
+}
+
 // Reads a letter for each condition, as in "TF-", and a letter for the outcome.
 pub fn Evaluation.parse(values: Str, outcome: Str) -> Evaluation? {
+  claim if result is some(read) {
+    read.is_spelled(values.bytes) and read.outcome == (outcome == "T")
+  }
+
+  claim (result is not none)
+    == (outcome is "T" | "F"
+      and values.size <= max_conditions
+      and values.bytes.all(c => c is 'T' | 'F' | '-'))
+
   if outcome is not "T" | "F" { return none }
 
   var parsed = Evaluation { evaluated: 0, were_true: 0, outcome: outcome == "T" }
   for position, letter in values.bytes {
+    invariant parsed.is_spelled(values.bytes[..position])
+
     condition = try Condition.of(position)
     if letter is not 'T' | 'F' | '-' { return none }
     if letter != '-' { parsed.evaluated |= only(condition) }

@@ -2,7 +2,7 @@
 import server/saved_state
 import server/store
 import ./decision { Decision }
-import ./evaluation { Evaluation }
+import ./evaluation { Conditions, Evaluation }
 import ./open_run { OpenRun, Report }
 import ./rejection { Rejection }
 
@@ -27,6 +27,8 @@ pub data Run {
   rejected: Int,
 }
 
+type EvidenceKey = (Name, Name, Evaluation)
+
 pub type State {
   // Each decision's source, by build and name. A parsed tree can be too deep for the store.
   decisions: store.Table<(Name, Name), Text> = store.Table(),
@@ -40,19 +42,56 @@ pub State is store.Tables
 pub const database = saved_state.Database<State>.new()
 
 pub State is saved_state.Stored {
-  // This runs after every change, and nothing is saved if a rule is broken.
+  // This runs after every change, and nothing is saved if a rule is broken. Each `proved require`
+  // is also proved for every command, including any that's added later.
   fn rules(before: State, after: State, edit tx: saved_state.Tx) {
     only_adds = after.decisions.all_old_rows(before.decisions, _ => false)
       and after.runs.all_old_rows(before.runs, _ => false)
       and after.evidence.all_old_rows(before.evidence, _ => false)
-    tx.guard_rule("nothing that's saved is changed or removed", only_adds)
+    kept_only_adds = tx.keeps_rule("nothing that's saved is changed or removed", only_adds)
+    proved require kept_only_adds
 
     has_passed = after.evidence.all_changes(before.evidence, ((build, _, _), _, row) => {
-      row is some(number) and after.runs.get((build, number))?.verdict == :passed
+      row is some(number)
+        and after.runs.get((build, number))?.verdict == :passed
+        and not before.runs.has((build, number))
     })
 
-    tx.guard_rule("evidence comes from a passing run of its own build", has_passed)
+    kept_has_passed =
+      tx.keeps_rule("evidence is saved with a passing run of its own build", has_passed)
+    proved require kept_has_passed
+
+    if not tx.skips_proof {
+      proved require after.follows(before)
+    }
   }
+}
+
+// Nothing that `earlier` had is changed, and any new evidence is from a run that ended since.
+pub spec fn State.follows(self, earlier: State) -> Bool {
+  (every key: (Name, Name) {
+    if earlier.decisions.row(key) is some(row) { @decisions.row(key) == row }
+  })
+    and every key: (Name, RunNumber) {
+      if earlier.runs.row(key) is some(row) { @runs.row(key) == row }
+    }
+    and every key: EvidenceKey {
+      if earlier.evidence.row(key) is some(row) { @evidence.row(key) == row }
+    }
+    and every build: Name { @run_count(build) >= earlier.run_count(build) }
+    and every key: EvidenceKey {
+      if @evidence.row(key) is some(number) and earlier.evidence.row(key) is none {
+        earlier.run_count(key.0) < number <= @run_count(key.0)
+      }
+    }
+}
+
+spec fn State.run_count(self, build: Name) -> Int { @runs.count_in(:under(build)) }
+
+// So the State follows each earlier one, however many changes came between them.
+pub proof fn follows_across_changes(first: State, second: State, third: State) {
+  require second.follows(first), third.follows(second)
+  claim third.follows(first)
 }
 
 pub fn State.new() -> State { State {} }
@@ -79,7 +118,25 @@ pub fn State.decision_names(self, build: Name) -> List<Name> {
   @decisions.all().under(build).map(row => row.key().1)
 }
 
+// What the saved text of a decision parses to.
+pub spec fn State.uploaded(self, build: Name, name: Name) -> Decision? {
+  source = try @decisions.row((build, name))
+  if Decision.parse(source) returns parsed { parsed } else { none }
+}
+
+// Some inputs make this build's decision give the report.
+pub spec fn State.could_produce(self, build: Name, report: Report) -> Bool {
+  @uploaded(build, report.decision) is some(decision)
+    and any inputs: Conditions { decision.expression.produces(inputs, report.evaluation) }
+}
+
 pub fn State.decision(self, build: Name, name: Name) -> Decision fails Rejection {
+  claim if succeeds {
+    @uploaded(build, name) == some(result)
+  } else {
+    @uploaded(build, name) is none and fails Rejection { reason: :missing, .. }
+  }
+
   source =
     @decisions.get((build, name)) else fail Rejection(:missing, "{build} has no decision {name}")
   parse_saved(source)
@@ -134,6 +191,18 @@ pub fn State.save_run(edit self, run: OpenRun, verdict: Verdict, ended: Moment) 
     }
   }
 
+  // It's saved under a new number, which its new evidence cites, and all else is left alone.
+  claim identical(@decisions, old @decisions)
+  claim if succeeds {
+    result == (old self).run_count(run.build) + 1
+      and (old @runs).row((run.build, result)) is none
+      and @runs.row((run.build, result))?.verdict == verdict
+      and @runs.differs_only_at(old @runs, (run.build, result))
+      and @run_count(run.build) == result
+      and every build: Name { @run_count(build) >= (old self).run_count(build) }
+      and @adds_evidence_to(old self, run.build, result)
+  }
+
   number = @runs.count_under(run.build) + 1
   @runs.insert((run.build, number), Run {
     test: run.test,
@@ -147,6 +216,7 @@ pub fn State.save_run(edit self, run: OpenRun, verdict: Verdict, ended: Moment) 
   if verdict is :failed { return number }
 
   for report in run.reports {
+    invariant @adds_evidence_to(old self, run.build, number)
     invariant every build: Name {
       every each: Report {
         @has_evidence(build, each)
@@ -168,6 +238,14 @@ pub fn State.save_run(edit self, run: OpenRun, verdict: Verdict, ended: Moment) 
   }
 
   number
+}
+
+// The evidence is `earlier`'s, apart from new rows that cite this run.
+spec fn State.adds_evidence_to(self, earlier: State, build: Name, number: RunNumber) -> Bool {
+  every key: EvidenceKey {
+    @evidence.row(key) == earlier.evidence.row(key)
+      or (earlier.evidence.row(key) is none and key.0 == build and @evidence.row(key) == number)
+  }
 }
 
 // ## Evidence

@@ -17,8 +17,18 @@ fn is_allowed(make_edit: fn(edit State)) -> Bool {
   tx.broken_rule is none
 }
 
-test "evidence can't come from a failed run, or from another build's" {
-  expect is_allowed(state => state.evidence.put(("v1", "d", was_false), 1))
+// Adds v1's third run, and a piece of evidence that cites it.
+fn State.add_third_run(edit self, verdict: Verdict, key: (Name, Name, Evaluation)) {
+  run = Run { test: "t", rig: "bench", verdict, ended: Moment.epoch(), accepted: 1, rejected: 0 }
+  @runs.put(("v1", 3), run)
+  @evidence.put(key, 3)
+}
+
+test "evidence can't come from a failed run, an earlier run, or another build's" {
+  expect is_allowed(state => state.add_third_run(:passed, ("v1", "d", was_false)))
+  expect not is_allowed(state => state.add_third_run(:failed, ("v1", "d", was_false)))
+  expect not is_allowed(state => state.add_third_run(:passed, ("v2", "d", was_false)))
+  expect not is_allowed(state => state.evidence.put(("v1", "d", was_false), 1))
   expect not is_allowed(state => state.evidence.put(("v1", "d", was_false), 2))
   expect not is_allowed(state => state.evidence.put(("v2", "d", was_false), 1))
 }
