@@ -61,10 +61,28 @@ pub State is saved_state.Stored {
       tx.keeps_rule("evidence is saved with a passing run of its own build", has_passed)
     proved require kept_has_passed
 
+    // A run's reports were checked against earlier States, and no proof follows it from those to
+    // this one. So they're checked again here.
+    tx.guard_rule("evidence fits its own build's expression", new_evidence_fits(before, after))
+
     if not tx.skips_proof {
       proved require after.follows(before)
     }
   }
+}
+
+fn new_evidence_fits(before: State, after: State) -> Bool {
+  // They're grouped so that each decision is parsed once.
+  var added = Map<(Name, Name), List<Evaluation>>()
+  _ = after.evidence.all_changes(before.evidence, ((build, name, reported), _, _) => {
+    added.get_or_insert((build, name), []).push(reported)
+    true
+  })
+
+  added.all((key, reported) => {
+    root = parse_saved(after.decisions.get(key) else return false).expression
+    reported.all(each => root.can_produce(each))
+  })
 }
 
 // Nothing that `earlier` had is changed, and any new evidence is from a run that ended since.
@@ -252,6 +270,12 @@ spec fn State.adds_evidence_to(self, earlier: State, build: Name, number: RunNum
 
 pub spec fn State.has_evidence(self, build: Name, report: Report) -> Bool {
   @evidence.row((build, report.decision, report.evaluation)) is not none
+}
+
+// A report that was accepted still fits its decision when its run ends.
+pub proof fn accepted_reports_still_fit(earlier: State, later: State, build: Name, report: Report) {
+  require later.follows(earlier), earlier.could_produce(build, report)
+  claim later.could_produce(build, report)
 }
 
 // Returns a decision's evidence, oldest first.

@@ -33,6 +33,15 @@ test "evidence can't come from a failed run, an earlier run, or another build's"
   expect not is_allowed(state => state.evidence.put(("v2", "d", was_false), 1))
 }
 
+test "evidence can't contradict its expression, or be for a decision that its build lacks" {
+  contradiction = Evaluation { ..was_false, outcome: true }
+  expect not is_allowed(state => state.add_third_run(:passed, ("v1", "d", contradiction)))
+  expect not is_allowed(state => {
+    state.decisions.put(("v2", "other"), "a")
+    state.add_third_run(:passed, ("v1", "other", was_false))
+  })
+}
+
 test "nothing that's saved can be changed or removed" {
   expect not is_allowed(state => state.decisions.put(("v1", "d"), "!a"))
   expect not is_allowed(state => state.runs.remove(("v1", 2)))
