@@ -25,6 +25,26 @@ pub fn OpenRun.begin(saved: State, build: Name, test: Name, rig: Str) -> OpenRun
 pub fn OpenRun.report(edit self, saved: State, decision: Name, values: Str, outcome: Str)
     fails Rejection {
   claim if fails { identical(@reports, old @reports) }
+  claim @build == old @build
+
+  // The run gains just the report that was sent, and only if its own build could have produced it.
+  claim if succeeds {
+    as_sent(decision, values, outcome) is some(sent)
+      and saved.could_produce(@build, sent)
+      and every each: Report {
+        @reports.has(each) == (each == sent or (old @reports).has(each))
+      }
+  }
+
+  // One that it could have produced is never called a contradiction, and is kept if there's room.
+  claim if as_sent(decision, values, outcome) is some(sent) and saved.could_produce(@build, sent) {
+    not fails Rejection { reason: :contradiction, .. }
+      and if saved.uploaded(@build, decision) is some(known)
+          and values.size == known.conditions.size
+          and ((old @reports).size < 100_000 or (old @reports).has(sent)) {
+            succeeds
+          }
+  }
 
   @keep(check_report(saved, @build, decision, values, outcome)) catch rejection {
     @rejected += 1
@@ -32,6 +52,10 @@ pub fn OpenRun.report(edit self, saved: State, decision: Name, values: Str, outc
   }
 
   @accepted += 1
+}
+
+spec fn as_sent(decision: Name, values: Str, outcome: Str) -> Report? {
+  Report { decision, evaluation: try Evaluation.parse(values, outcome) }
 }
 
 fn OpenRun.keep(edit self, take report: Report) fails Rejection {
