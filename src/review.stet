@@ -2,11 +2,11 @@
 import time
 import ./decision { Decision }
 import ./evaluation { Evaluation }
+import ./findings { examine, Finding }
 import ./pairs { find_pairs }
 import ./protocol { Query }
 import ./rejection { Rejection }
 import ./state { Name, RunNumber, State }
-import ./suggest { suggest }
 
 const page_size = 1_000
 
@@ -47,26 +47,9 @@ fn coverage(saved: State, build: Name) -> List<Text> {
 // The first line is the expression, and then there's one for each condition.
 fn show(saved: State, build: Name, name: Name) -> List<Text> {
   shown = Subject { saved, build, name, decision: saved.decision(build, name) }
-  evaluations = saved.evaluations(build, name)
-  found = find_pairs(evaluations)
-
-  // Later suggestions build on earlier ones too, so that fewer new tests are needed in all.
-  var known = copy evaluations
   var lines: List<Text> = [shown.decision.source]
-  for condition, label in shown.decision.conditions {
-    status = match found[condition] {
-      some(pair) => "covered {shown.pair(evaluations[pair.earlier], evaluations[pair.later])}"
-      none => match suggest(shown.decision.expression, condition, known) {
-        :pair(first, second) => {
-          known.extend([first, second])
-          "uncovered {shown.pair(first, second)}"
-        }
-        :impossible => "uncovered impossible"
-        :gave_up => "uncovered unsolved"
-      }
-    }
-
-    lines.push("{label} {status}")
+  for condition, finding in examine(shown.decision, saved.evaluations(build, name)) {
+    lines.push("{shown.decision.conditions[condition]} {shown.status(finding)}")
   }
 
   lines
@@ -74,6 +57,15 @@ fn show(saved: State, build: Name, name: Name) -> List<Text> {
 
 // The decision that's being shown.
 type Subject { saved: read State, build: Name, name: Name, decision: Decision }
+
+fn Subject.status(self, finding: Finding) -> Text {
+  match finding {
+    :covered(first, second) => "covered {@pair(first, second)}"
+    :uncovered(:pair(first, second)) => "uncovered {@pair(first, second)}"
+    :uncovered(:impossible) => "uncovered impossible"
+    :uncovered(:gave_up) => "uncovered unsolved"
+  }
+}
 
 fn Subject.pair(self, first: Evaluation, second: Evaluation) -> Text {
   "{@cite(first)} / {@cite(second)}"

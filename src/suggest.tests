@@ -1,5 +1,6 @@
 import ./decision { Decision }
 import ./expression { Operator }
+import ./generated { build, Step }
 import ./pairs { find_pairs }
 
 fn suggested(source: Str, chosen: Condition, known: [Evaluation] = []) -> Text {
@@ -38,27 +39,6 @@ test "twelve repeated conditions are searched in full, and a search that's cut s
     parity = chain(repeated, "^")
     expect suggested("a && ({parity}) && !({parity})", 0) == answer
   }
-}
-
-// ## Generated expressions
-
-type Few = Int where 0 <= it < 5
-type Step = operand(Few, is_negated: Bool) | join(Operator, is_negated: Bool)
-
-// Builds an expression as a stack machine would, and joins what's left with `last`.
-fn build(steps: [Step], last: Operator) -> Expression {
-  var top = Expression.condition(0), stack = List<Expression>()
-  for step in steps {
-    match step {
-      :operand(condition, _) => stack.push(replace(edit top, :condition(condition)))
-      :join(operator, _) => if stack.pop() is some(left) { top = :binary(operator, left, top) }
-    }
-
-    if step is :operand(_, true) | :join(_, true) { top = :negation(top) }
-  }
-
-  while stack.pop() is some(left) { top = :binary(last, left, top) }
-  top
 }
 
 test "a suggestion covers its condition whenever running every combination would" (

@@ -1,0 +1,82 @@
+// What a decision's evidence shows about each of its conditions.
+import ./decision { Decision }
+import ./evaluation { Condition, Conditions, Evaluation }
+import ./expression { Expression }
+import ./pairs { find_pairs, supports }
+import ./suggest { decides, suggest, Suggestion }
+
+pub type Finding = covered(Evaluation, Evaluation) | uncovered(Suggestion)
+
+// Returns a finding for each condition.
+pub fn examine(decision: Decision, evidence: [Evaluation]) -> List<Finding> {
+  claim result.size == decision.conditions.size
+  claim every condition, finding in result {
+    finding.is_true_of(decision.expression, evidence, condition)
+  }
+
+  // Later suggestions build on earlier ones too, so that fewer new tests are needed in all.
+  claim every condition, finding in result {
+    if finding is :uncovered(suggestion) {
+      suggestion
+        == suggest(decision.expression, condition, evidence + suggested_in(result[..condition]))
+    }
+  }
+
+  found = find_pairs(evidence)
+  var known = copy evidence, findings = List<Finding>()
+  for condition in 0..decision.conditions.size {
+    invariant findings.size == condition
+    invariant known == evidence + suggested_in(findings)
+    invariant every earlier, finding in findings {
+      finding.is_true_of(decision.expression, evidence, earlier)
+    }
+
+    invariant every earlier, finding in findings {
+      if finding is :uncovered(suggestion) {
+        suggestion
+          == suggest(decision.expression, earlier, evidence + suggested_in(findings[..earlier]))
+      }
+    }
+
+    finding: Finding = match found[condition] {
+      some(pair) => :covered(evidence[pair.earlier], evidence[pair.later])
+      none => :uncovered(suggest(decision.expression, condition, known))
+    }
+
+    if finding is :uncovered(:pair(first, second)) { known.extend([first, second]) }
+    findings.push(finding)
+  }
+
+  findings
+}
+
+pub spec fn Finding.is_true_of(
+  self,
+  root: Expression,
+  evidence: [Evaluation],
+  chosen: Condition,
+) -> Bool {
+  match self {
+    :covered(a, b) => evidence.has(a) and evidence.has(b) and supports(a, b, chosen)
+    :uncovered(suggestion) => not covers(evidence, chosen) and match suggestion {
+      :pair(a, b) =>
+        supports(a, b, chosen) and root.produces(a.were_true, a) and root.produces(b.were_true, b)
+      :impossible => every inputs: Conditions { not decides(root, chosen, inputs) }
+      :gave_up => true
+    }
+  }
+}
+
+pub spec fn covers(evidence: [Evaluation], chosen: Condition) -> Bool {
+  any a in evidence {
+    any b in evidence { supports(a, b, chosen) }
+  }
+}
+
+spec fn suggested_in(findings: [Finding]) -> [Evaluation] {
+  claim result.size <= 2 * findings.size
+
+  last = findings.last() else return []
+  earlier = suggested_in(findings[..findings.size - 1])
+  if last is :uncovered(:pair(a, b)) { earlier + [a, b] } else { earlier }
+}
