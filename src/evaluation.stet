@@ -68,6 +68,10 @@ pub fn Evaluation.parse(values: Str, outcome: Str) -> Evaluation? {
 // Writes the two words that `parse` reads, as in "TF- F".
 pub fn Evaluation.format(self, condition_count: Size) -> Text {
   require condition_count <= max_conditions
+  claim result.size == condition_count + 2 and result.ends_with(if @outcome { " T" } else { " F" })
+  claim every condition in 0..condition_count {
+    result.bytes[condition] == @value(condition).letter.bytes[0]
+  }
 
   var values = ""
   for condition in 0..condition_count { values.add(@value(condition).letter) }

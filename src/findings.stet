@@ -1,6 +1,6 @@
 // What a decision's evidence shows about each of its conditions.
 import ./decision { Decision }
-import ./evaluation { Condition, Conditions, Evaluation }
+import ./evaluation { Condition, Conditions, Evaluation, max_conditions }
 import ./expression { Expression }
 import ./pairs { find_pairs, supports }
 import ./suggest { decides, suggest, Suggestion }
@@ -48,6 +48,17 @@ pub fn examine(decision: Decision, evidence: [Evaluation]) -> List<Finding> {
   }
 
   findings
+}
+
+pub fn covered_count(evidence: [Evaluation]) -> Size {
+  claim result == range_list(0, max_conditions).count(condition => covers(evidence, condition))
+
+  found = find_pairs(evidence)
+  prove every condition in 0..max_conditions {
+    (found[condition] is not none) == covers(evidence, condition)
+  }
+
+  found.count(pair => pair is not none)
 }
 
 pub spec fn Finding.is_true_of(

@@ -175,6 +175,28 @@ test "suggestions share their combinations, and running them covers the decision
   })
 }
 
+test "a condition whose search gave up isn't called impossible" {
+  with_server(() => {
+    // `a` matters only if `key` is true, and the search tries every other case before that one.
+    parity = List.filled_by(13, i => "c{i}").join("^")
+    _ = send("ci", "DECISION v1 pace a && (key && key || ({parity}) && !({parity}))")
+    expect status_of("v1", "a") == "uncovered unsolved"
+
+    skipped = "-".repeat(13)
+    expect run_test("rig", "v1", "t", ["F-{skipped} F", "TT{skipped} T"], "passed") == "OK 1"
+    expect status_of("v1", "a").starts_with("covered ")
+  })
+}
+
+// What SHOW says of one of the conditions of `pace`.
+fn status_of(build: Str, condition: Str) -> Text {
+  for line in send("reviewer", "SHOW {build} pace").lines()[2..] {
+    if line.strip_prefix("{condition} ") is some(status) { return status }
+  }
+
+  panic("SHOW left out {condition}")
+}
+
 test "builds and runs are listed in order, from where the last page ended" {
   with_server(() => {
     expect send("reviewer", "BUILDS") == "OK 0"

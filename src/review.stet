@@ -2,8 +2,8 @@
 import time
 import ./decision { Decision }
 import ./evaluation { Evaluation }
-import ./findings { examine, Finding }
-import ./pairs { find_pairs }
+import ./findings { covered_count, examine, Finding }
+import ./open_run { Report }
 import ./protocol { Query }
 import ./rejection { Rejection }
 import ./state { Name, RunNumber, State }
@@ -34,7 +34,7 @@ fn coverage(saved: State, build: Name) -> List<Text> {
   var lines = List<Text>(), total_covered = 0, total_conditions = 0
   for name in saved.decision_names(build) {
     conditions = saved.decision(build, name).conditions.size
-    covered = find_pairs(saved.evaluations(build, name)).count(pair => pair is not none)
+    covered = covered_count(saved.evaluations(build, name))
     lines.push("{name} {covered}/{conditions}")
     total_covered += covered
     total_conditions += conditions
@@ -46,6 +46,18 @@ fn coverage(saved: State, build: Name) -> List<Text> {
 
 // The first line is the expression, and then there's one for each condition.
 fn show(saved: State, build: Name, name: Name) -> List<Text> {
+  claim succeeds == (saved.uploaded(build, name) is not none)
+  claim if saved.uploaded(build, name) is some(decision) {
+    subject = Subject { saved, build, name, decision }
+    found = examine(decision, saved.evaluations(build, name))
+    succeeds
+      and result.size == 1 + found.size
+      and result[0] == decision.source
+      and every condition, finding in found {
+        result[1 + condition] == "{decision.conditions[condition]} {subject.status(finding)}"
+      }
+  }
+
   shown = Subject { saved, build, name, decision: saved.decision(build, name) }
   var lines: List<Text> = [shown.decision.source]
   for condition, finding in examine(shown.decision, saved.evaluations(build, name)) {
@@ -59,6 +71,9 @@ fn show(saved: State, build: Name, name: Name) -> List<Text> {
 type Subject { saved: read State, build: Name, name: Name, decision: Decision }
 
 fn Subject.status(self, finding: Finding) -> Text {
+  claim result.starts_with("covered ") == (finding is :covered(..))
+  claim (result == "uncovered impossible") == (finding is :uncovered(:impossible))
+
   match finding {
     :covered(first, second) => "covered {@pair(first, second)}"
     :uncovered(:pair(first, second)) => "uncovered {@pair(first, second)}"
@@ -73,6 +88,9 @@ fn Subject.pair(self, first: Evaluation, second: Evaluation) -> Text {
 
 // Writes an evaluation, and the run that it came from if it's part of the evidence.
 fn Subject.cite(self, cited: Evaluation) -> Text {
+  claim (result == "{cited.format(@decision.conditions.size)} needed")
+    == not @saved.has_evidence(@build, Report { decision: @name, evaluation: cited })
+
   values = cited.format(@decision.conditions.size)
   (number, run) = @saved.first_run_with(@build, @name, cited) else return "{values} needed"
   "{values} run={number} test={run.test}"
