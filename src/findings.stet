@@ -2,7 +2,7 @@
 import ./decision { Decision }
 import ./evaluation { Condition, Conditions, Evaluation, max_conditions }
 import ./expression { Expression }
-import ./pairs { find_pairs, supports }
+import ./pairs { find_pairs, is_right, Pair, supports }
 import ./suggest { decides, suggest, Suggestion }
 
 pub type Finding = covered(Evaluation, Evaluation) | uncovered(Suggestion)
@@ -68,7 +68,11 @@ pub spec fn Finding.is_true_of(
   chosen: Condition,
 ) -> Bool {
   match self {
-    :covered(a, b) => evidence.has(a) and evidence.has(b) and supports(a, b, chosen)
+    :covered(a, b) => supports(a, b, chosen) and any pair: Pair {
+      is_right(pair, evidence, evidence.size, chosen)
+        and a == evidence[pair.earlier]
+        and b == evidence[pair.later]
+    }
     :uncovered(suggestion) => not covers(evidence, chosen) and match suggestion {
       :pair(a, b) =>
         supports(a, b, chosen) and root.produces(a.were_true, a) and root.produces(b.were_true, b)

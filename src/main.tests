@@ -135,6 +135,22 @@ test "two passing tests of one build make a pair, which later runs don't change"
   })
 }
 
+test "a pair stays the same when a later run, or a restart, offers another" {
+  with_server(() => {
+    _ = send("ci", "DECISION v1 pace a && (b || c)")
+    (first, second) = each(("TT- T", "TFT T"), ("TFT T", "TT- T"))
+    for _ in 0..3 { _ = run_test("rig", "v1", "idle", [], "passed") }
+    for report in [first, "F-- F"] { _ = run_test("rig", "v1", "t", [report], "passed") }
+    pair = "covered {first} run=4 test=t / F-- F run=5 test=t"
+    expect status_of("v1", "a") == pair
+
+    expect run_test("rig", "v1", "later", [second, "F-- F", first], "passed") == "OK 6"
+    expect status_of("v1", "a") == pair
+    cut_power_and_restart()
+    expect status_of("v1", "a") == pair
+  })
+}
+
 test "a pair isn't completed by another build, a failed or unfinished test, or a rejected report" {
   with_server(() => {
     for build in ["v1", "v10"] { upload_pace(build) }

@@ -80,7 +80,8 @@ pub fn find_pairs(evaluations: [Evaluation]) -> List<Pair?> {
   found
 }
 
-// Either the answer supports the condition, or no two of the first `searched` evaluations do.
+// Either the answer is the first pair to support the condition, or no two of the first `searched`
+// evaluations do.
 pub spec fn is_right(
   answer: Pair?,
   evaluations: [Evaluation],
@@ -90,9 +91,17 @@ pub spec fn is_right(
   match answer {
     some(pair) => pair.earlier < pair.later < evaluations.size
       and supports(evaluations[pair.earlier], evaluations[pair.later], chosen)
-    none => every j in 0..min(searched, evaluations.size) {
-      every i in 0..j { not supports(evaluations[i], evaluations[j], chosen) }
-    }
+      and has_no_pair(evaluations, pair.later, chosen)
+      and every i in 0..pair.earlier {
+        not supports(evaluations[i], evaluations[pair.later], chosen)
+      }
+    none => has_no_pair(evaluations, searched, chosen)
+  }
+}
+
+pub spec fn has_no_pair(evaluations: [Evaluation], searched: Int, chosen: Condition) -> Bool {
+  every j in 0..min(searched, evaluations.size) {
+    every i in 0..j { not supports(evaluations[i], evaluations[j], chosen) }
   }
 }
 

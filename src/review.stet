@@ -95,3 +95,21 @@ fn Subject.cite(self, cited: Evaluation) -> Text {
   (number, run) = @saved.first_run_with(@build, @name, cited) else return "{values} needed"
   "{values} run={number} test={run.test}"
 }
+
+// Once a condition is covered, SHOW gives the same pair for it, whatever is saved later.
+pub proof fn pair_never_changes(
+  earlier: State,
+  later: State,
+  build: Name,
+  name: Name,
+  decision: Decision,
+) {
+  require earlier.follows(State()), later.follows(earlier)
+  claim every condition, finding in examine(decision, earlier.evaluations(build, name)) {
+    if finding is :covered(..) {
+      examine(decision, later.evaluations(build, name))[condition] == finding
+    }
+  }
+
+  state.evaluations_only_grow(earlier, later, build, name)
+}

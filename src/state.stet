@@ -1,4 +1,6 @@
 // The stored data, and the rules that every change to it has to follow.
+part state_lemmas
+
 import server/saved_state
 import server/store
 import ./decision { Decision }
@@ -105,12 +107,6 @@ pub spec fn State.follows(self, earlier: State) -> Bool {
 }
 
 spec fn State.run_count(self, build: Name) -> Int { @runs.count_in(:under(build)) }
-
-// So the State follows each earlier one, however many changes came between them.
-pub proof fn follows_across_changes(first: State, second: State, third: State) {
-  require second.follows(first), third.follows(second)
-  claim third.follows(first)
-}
 
 pub fn State.new() -> State { State {} }
 
@@ -272,20 +268,49 @@ pub spec fn State.has_evidence(self, build: Name, report: Report) -> Bool {
   @evidence.row((build, report.decision, report.evaluation)) is not none
 }
 
-// A report that was accepted still fits its decision when its run ends.
-pub proof fn accepted_reports_still_fit(earlier: State, later: State, build: Name, report: Report) {
-  require later.follows(earlier), earlier.could_produce(build, report)
-  claim later.could_produce(build, report)
-}
-
 // Returns a decision's evidence, oldest first.
 pub fn State.evaluations(self, build: Name, name: Name) -> List<Evaluation> {
   claim every each: Evaluation {
     result.has(each) == (@evidence.row((build, name, each)) is not none)
   }
 
+  claim @is_oldest_first(build, name, result)
+
   rows = @evidence.all().under((build, name)).to_list()
-  rows.sorted_by(((_, number)) => number).map(((key, _)) => key.2)
+  prove every row in rows {
+    row.0.0 == build and row.0.1 == name and @evidence.row((build, name, row.0.2)) == row.1
+  }
+
+  prove every j in 0..rows.size {
+    every i in 0..j { rows[i].0.2 != rows[j].0.2 }
+  }
+
+  oldest_first = rows.sorted_by(((key, number)) => (number, key.2))
+  prove every row in oldest_first { @evidence.row((build, name, row.0.2)) == row.1 }
+  prove every j in 0..oldest_first.size {
+    every i in 0..j { oldest_first[i].0.2 != oldest_first[j].0.2 }
+  }
+
+  prove every j in 0..oldest_first.size {
+    every i in 0..j {
+      @is_older(build, name, oldest_first[i].0.2, oldest_first[j].0.2)
+    }
+  }
+
+  oldest_first.map(((key, _)) => key.2)
+}
+
+pub spec fn State.is_oldest_first(self, build: Name, name: Name, listed: [Evaluation]) -> Bool {
+  every j in 0..listed.size {
+    every i in 0..j { @is_older(build, name, listed[i], listed[j]) }
+  }
+}
+
+// Those that came with the same run are in their own order.
+pub spec fn State.is_older(self, build: Name, name: Name, a: Evaluation, b: Evaluation) -> Bool {
+  @evidence.row((build, name, a)) is some(first)
+    and @evidence.row((build, name, b)) is some(second)
+    and (first < second or (first == second and a < b))
 }
 
 pub fn State.first_run_with(

@@ -60,3 +60,10 @@ test "a full build refuses a new decision, but not a repeat or another build's" 
   expect state.builds(none, 1) == ["v1"]
   expect state.builds("v1", 1) == ["v2"]
 }
+
+// Pairs that were shown by earlier versions depend on this order.
+test "evaluations from one run are in the order of their rows" (reported: List<Evaluation>) {
+  var state = State {}
+  for each in reported { state.evidence.put(("v1", "d", each), 1) }
+  expect state.evaluations("v1", "d") == state.evidence.all().map(row => row.key().2)
+}
