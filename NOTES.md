@@ -4,6 +4,7 @@
 - **Is a name that appears twice in a decision one condition?** Here it is, so `a && b || !a && c` has three. Some standards count each appearance. To get that, give each appearance its own name.
 - **Does a rejected report spoil its run?** Here it doesn't. The run's other reports count if its test passes, and reviewers see how many were rejected.
 - **Does a test that fails once and passes later count?** Here the verdict belongs to the run, and is final. The run that passed counts, and the one that failed doesn't.
+- **How far should a decision's limit of evaluations give way to rule 5?** Here a run may go over it by 128 evaluations, if it covers a condition or has a combination that's suggested when it ends. So at a full decision, a suggestion is still refused if its run has more new evaluations than that, or if SHOW no longer suggests it and its other half is neither saved nor in the run. Taking every such run would leave no limit on the search for pairs.
 
 ## Rules that must always hold
 1. The pair that I'm shown for a condition differs in that condition and in the outcome, and agrees on every other condition that both evaluated.
@@ -19,5 +20,5 @@
 - A skipped condition has no value, so a pair has to have its chosen condition true in one evaluation and false in the other.
 - A report contradicts its expression if it evaluates a condition that would have been skipped, or the reverse, even when its outcome is right.
 - The two halves of a pair may come from one run or from two. Each cites the first passing run that reported it, and once a condition is covered, later runs don't change its pair.
-- A run that would take a decision over its limit of evaluations is refused whole at END, and isn't listed. Nor is a run that never ended.
+- A run that would take a decision over its limit of evaluations is refused whole at END, and isn't listed, unless it helps to cover that decision as README.md describes. A run that never ended isn't listed either.
 - A role belongs to a name, and so to each of that name's tokens. The server doesn't start unless each name has exactly one of the roles 1, 2 and 3.

@@ -72,6 +72,8 @@ A request is one line of printable ASCII words, and the reply is `OK …` or `ER
 
 **Limits.** A line has 8,192 bytes, and the name of a build, a decision or a test 128. An expression has 64 conditions, which appear 256 times in all, each inside at most 1,024 `(` and `!` together. A build has 100,000 decisions, each with 65,536 different evaluations. A run has 100,000 different reports, and any number of repeats.
 
+A run can take a decision past 65,536 if it adds at most 128 evaluations to it, and they cover another condition or include one that SHOW marks `needed`. Its END then takes as long as a SHOW.
+
 ## What's proved
 - The check of a report passes exactly when some inputs make the expression evaluate just those conditions, with those values and that outcome.
 - A pair that the search finds differs in its condition and the outcome, and agrees on every other condition that both evaluated. If it finds none, the evaluations that it was given have none.

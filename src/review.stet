@@ -113,3 +113,26 @@ pub proof fn pair_never_changes(
 
   state.evaluations_only_grow(earlier, later, build, name)
 }
+
+// The build could produce what SHOW suggests, and once both halves are evidence, SHOW says
+// `covered`.
+pub proof fn suggestion_covers(
+  earlier: State,
+  later: State,
+  build: Name,
+  name: Name,
+  decision: Decision,
+) {
+  require earlier.uploaded(build, name) == decision
+  claim every condition, finding in examine(decision, earlier.evaluations(build, name)) {
+    if finding is :uncovered(:pair(a, b)) {
+      first = Report { decision: name, evaluation: a }
+      second = Report { decision: name, evaluation: b }
+      earlier.could_produce(build, first)
+        and earlier.could_produce(build, second)
+        and if later.has_evidence(build, first) and later.has_evidence(build, second) {
+          examine(decision, later.evaluations(build, name))[condition] is :covered(..)
+        }
+    }
+  }
+}

@@ -10,7 +10,7 @@ import ./rejection { Rejection }
 
 pub const max_name_size = 128
 const max_decisions_per_build = 100_000
-const max_evaluations_per_decision = 65_536  // Finding pairs compares every two of them.
+pub const max_evaluations_per_decision = 65_536  // Finding pairs compares every two of them.
 
 // The name of a build, a decision or a test.
 pub type Name = Text where 1 <= it.size <= max_name_size
@@ -189,9 +189,19 @@ pub fn State.runs_after(
   @runs.all().under(build).after((build, after)).limit(limit).map(row => (row.key().1, row.value()))
 }
 
-// If this fails, the change that it's in has to be discarded.
-pub fn State.save_run(edit self, run: OpenRun, verdict: Verdict, ended: Moment) -> RunNumber
-    fails Rejection {
+// A run would have taken this decision over its limit of evaluations.
+pub data Overfull { decision: Name }
+
+// The `exempt` decisions may go over their limit. If this fails, the change that it's in has to be
+// discarded.
+pub fn State.save_run(
+  edit self,
+  run: OpenRun,
+  verdict: Verdict,
+  ended: Moment,
+  exempt: Set<Name>,
+) -> RunNumber fails Overfull {
+  claim if fails full { verdict is :passed and not exempt.has(full.decision) }
   claim if verdict is :failed { identical(@evidence, old @evidence) }
 
   // A run that passed adds all of its reports to its own build, and nothing else to any build.
@@ -241,11 +251,9 @@ pub fn State.save_run(edit self, run: OpenRun, verdict: Verdict, ended: Moment) 
 
     key = (run.build, report.decision, report.evaluation)
     if @evidence.has(key) { continue }
-    if @evidence.count_under((run.build, report.decision)) >= max_evaluations_per_decision {
-      fail Rejection(
-        :quota,
-        "{report.decision} would have over {max_evaluations_per_decision} different evaluations",
-      )
+    if not exempt.has(report.decision)
+        and @evidence.count_under((run.build, report.decision)) >= max_evaluations_per_decision {
+      fail Overfull { decision: report.decision }
     }
 
     @evidence.insert(key, number)

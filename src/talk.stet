@@ -6,6 +6,7 @@ import server/listener
 import server/rules
 import ./access { Accounts, Client }
 import ./decision { Decision }
+import ./end_run
 import ./open_run { OpenRun }
 import ./protocol { Query, Request }
 import ./rejection { Rejection }
@@ -82,9 +83,7 @@ fn Session.respond(edit self, request: Request) -> Text {
     }
     :end(verdict) => {
       run = @run.take() else fail Rejection(:order, "no run has begun")
-      number =
-        database.change(rules.no_caller(), (state, tx) => state.save_run(run, verdict, tx.now))
-      "OK {number}"
+      "OK {end_run.save(run, verdict)}"
     }
     :query(query) => answer(query)
     :ping => "OK"

@@ -20,6 +20,7 @@ fn main() {
   many_rigs(port)
   deepest_decisions(port)
   fullest_decision(port)
+  suggestions_for_full_decisions(port)
   largest_run(port)
 
   if exec.stop(server, :term, 10s) is not :exited(0) { panic("the server didn't stop cleanly") }
@@ -68,13 +69,42 @@ fn fullest_decision(port: net.Port) {
   send_all(edit rig, List.filled_by(65_536, inputs => parity_report("d", inputs)))
   check(edit rig, "END passed", "OK 1")
 
-  send_all(edit rig, ["BEGIN full one-more", parity_report("d", 65_536)])
+  // This differs from all of those in two conditions, so it covers neither.
+  send_all(edit rig, ["BEGIN full one-more", parity_report("d", 3 << 16)])
   check(edit rig, "END passed", "ERR quota")
   send_all(edit rig, ["BEGIN full repeat", parity_report("d", 0)])
   check(edit rig, "END passed", "OK 2")
 
   check_listing(edit ci, "COVERAGE full", 2, "full 16/64")
   check_listing(edit ci, "SHOW full d", 65, "c0^c1")
+}
+
+// This adds a second full decision to that build. None of its evidence has reached `gate`.
+fn suggestions_for_full_decisions(port: net.Port) {
+  var ci = sign_in(port, "ci"), rig = sign_in(port, "rig")
+  check(edit ci, "DECISION full e {chain(17, "&")} && gate", "OK c0 c1")
+  check(edit rig, "BEGIN full exhaustive", "OK")
+  send_all(edit rig, List.filled_by(65_536, inputs => "EVAL e {letters(inputs, 17)}- F"))
+  check(edit rig, "END passed", "OK 3")
+
+  (shut, open) = ("{"T".repeat(17)}F F", "{"T".repeat(17)}T T")
+  check(edit ci, "SHOW full e", "OK 19")
+  for _ in 0..18 { ci.connection.skip_line() }
+  expect_line(edit ci, "gate uncovered {shut} needed / {open} needed")
+
+  // Helping one decision doesn't let a run overfill the other.
+  send_all(edit rig, ["BEGIN full mixed", "EVAL e {shut}", parity_report("d", 3 << 16)])
+  check(edit rig, "END passed", "ERR quota d ")
+
+  // Two rigs send the first half at once. It covers nothing by itself.
+  _ = tasks.map_index(2, _ => {
+    var other = sign_in(port, "rig")
+    send_all(edit other, ["BEGIN full half", "EVAL e {shut}", "END passed"])
+  })
+
+  send_all(edit rig, ["BEGIN full both", "EVAL e {open}", parity_report("d", 65_536)])
+  check(edit rig, "END passed", "OK 6")
+  check_listing(edit ci, "COVERAGE full", 3, "full 19/82")
 }
 
 // The names are as long as they can be, since every row of evidence has two of them.
@@ -98,8 +128,11 @@ fn chain(count: Size, operator: Str) -> Text { List.filled_by(count, i => "c{i}"
 
 fn parity_report(decision: Str, inputs: Size) -> Text {
   outcome = if inputs.count_ones() % 2 == 1 { "T" } else { "F" }
-  values = inputs.to_radix(2, 64).replace("0", "F").replace("1", "T")
-  "EVAL {decision} {values} {outcome}"
+  "EVAL {decision} {letters(inputs, 64)} {outcome}"
+}
+
+fn letters(inputs: Size, count: u8) -> Text {
+  inputs.to_radix(2, count).replace("0", "F").replace("1", "T")
 }
 
 // ## A client
