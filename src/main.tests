@@ -1,6 +1,7 @@
 // These tests run the real main on a simulated network, disk and clock.
 import tasks
 import server/scenarios { close, power_loss, start, write_bytes }
+import ./model { Build, Inputs, is_pair }
 
 with scenarios
 
@@ -237,6 +238,67 @@ test "builds and runs are listed in order, from where the last page ended" {
 
 fn runs_without_times(request: Str) -> List<Text> {
   send("reviewer", request).lines().map(line => copy line.cut_text(" ended=").0)
+}
+
+// ## Against a model
+
+// The firmware that's on the bench may not be the build that the rig names.
+data Bench { build: Build, firmware: Build, inputs: [Inputs; 2], has_passed: Bool }
+type Benches = List<Bench> where it.size <= 12
+
+test "the server agrees with a plain model after each run" (benches: Benches) {
+  with_server(() => {
+    for build in Build.all { _ = send("ci", "DECISION {build.name} pace {build.source}") }
+    var saved = Build.all.map(_ => model.Saved {}), pairs = Map<(Build, Text), Text>()
+    for bench in benches {
+      run_on_both(bench, edit saved[Int(bench.build)])
+      for build in Build.all { compare_reviews(build, saved[Int(build)], edit pairs) }
+    }
+
+    cut_power_and_restart()
+    for build in Build.all { compare_reviews(build, saved[Int(build)], edit pairs) }
+  })
+}
+
+fn run_on_both(bench: Bench, edit saved: model.Saved) {
+  saved.runs += 1
+  expect send("rig", "BEGIN {bench.build.name} t{saved.runs}") == "OK"
+  for inputs in bench.inputs {
+    report = bench.firmware.report(inputs)
+    fits = bench.build.can_report(report)
+    expect send("rig", "EVAL pace {report}")
+      .starts_with(if fits { "OK" } else { "ERR contradiction" })
+    if fits and bench.has_passed and not saved.evidence.has(report) {
+      saved.evidence[report] = saved.runs
+    }
+  }
+
+  expect send("rig", if bench.has_passed { "END passed" } else { "END failed" })
+    == "OK {saved.runs}"
+}
+
+// `pairs` remembers what SHOW first said of each condition once it was covered.
+fn compare_reviews(build: Build, saved: model.Saved, edit pairs: Map<(Build, Text), Text>) {
+  for condition, label in ["a", "b", "c"] {
+    status = status_of(build.name, label)
+    (word, some(pair)) = status.cut(' ') else panic("{status} is just one word")
+    [first, second] =
+      pair.split_text(" / ").map(half => copy half[..5]) else panic("{status} has no pair")
+    expect word == if saved.is_covered(condition) { "covered" } else { "uncovered" }
+    expect pair == "{saved.cite(first)} / {saved.cite(second)}"
+    expect is_pair(first, second, condition)
+      and build.can_report(first)
+      and build.can_report(second)
+    if word == "covered" {
+      expect saved.evidence.has(first) and saved.evidence.has(second)
+      first_shown = copy pairs.get_or_insert((build, label), status)
+      expect status == first_shown
+    }
+  }
+
+  covered = [0, 1, 2].count(condition => saved.is_covered(condition))
+  expect send("reviewer", "COVERAGE {build.name}")
+    == "OK 2\n{build.name} {covered}/3\npace {covered}/3"
 }
 
 // ## Races and failures
