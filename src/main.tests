@@ -333,6 +333,16 @@ test "whatever fails, a run is saved whole or not at all, and a confirmed one is
   })
 }
 
+test "whatever fails, a confirmed decision is kept" {
+  with_server(() => {
+    reply = simulate(() => send("ci", "DECISION v1 d a && b"))
+    cut_power_and_restart()
+
+    second = send("ci", "DECISION v1 d c")
+    expect second == "ERR conflict d is already a && b" or (second == "OK c" and reply != "OK a b")
+  })
+}
+
 // ## Connections
 
 test "a line that isn't a request closes the connection, and the lines after it aren't run" {
