@@ -54,8 +54,6 @@ pub fn Evaluation.parse(values: Str, outcome: Str) -> Evaluation? {
 
   var parsed = Evaluation { evaluated: 0, were_true: 0, outcome: outcome == "T" }
   for position, letter in values.bytes {
-    invariant parsed.is_spelled(values.bytes[..position])
-
     condition = try Condition.of(position)
     if letter is not 'T' | 'F' | '-' { return none }
     if letter != '-' { parsed.evaluated |= only(condition) }

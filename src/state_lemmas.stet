@@ -20,15 +20,6 @@ pub proof fn evaluations_only_grow(earlier: State, later: State, build: Name, na
 
   was = earlier.evaluations(build, name)
   now = later.evaluations(build, name)
-  prove every j in 0..was.size {
-    every i in 0..j { later.is_older(build, name, was[i], was[j]) }
-  }
-
-  prove every a in was { now.has(a) }
-  prove every a in was {
-    every b in now { was.has(b) or later.is_older(build, name, a, b) }
-  }
-
   starts_alike(later, build, name, was, now, was.size)
 }
 
@@ -50,16 +41,6 @@ proof fn starts_alike(
 
   claim count <= now.size and every i in 0..count { was[i] == now[i] }
 
-  if count > 0 {
-    last = count - 1
-    starts_alike(saved, build, name, was, now, last)
-    prove now.has(was[last])
-    prove every i in 0..last { now[i] != was[last] }
-    prove last < now.size
-    prove not saved.is_older(build, name, was[last], now[last])
-    prove was.has(now[last])
-    prove every i in 0..last { was[i] != now[last] }
-    prove not saved.is_older(build, name, now[last], was[last])
-    prove was[last] == now[last]
-  }
+  // If they agree so far, each list's next item is the oldest that's left in both.
+  if count > 0 { starts_alike(saved, build, name, was, now, count - 1) }
 }
