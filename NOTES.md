@@ -20,5 +20,6 @@
 - A skipped condition has no value, so a pair has to have its chosen condition true in one evaluation and false in the other.
 - A report contradicts its expression if it evaluates a condition that would have been skipped, or the reverse, even when its outcome is right.
 - The two halves of a pair may come from one run or from two. Each cites the first passing run that reported it, and once a condition is covered, later runs don't change its pair.
+- A suggestion reuses an evaluation from the evidence, or from an earlier condition's suggestion, if one can be half of its pair. That search stops after 10,000 steps, so with a lot of evidence it may ask for two new evaluations where one would do.
 - A run that would take a decision over its limit of evaluations is refused whole at END, and isn't listed, unless it helps to cover that decision as README.md describes. A run that never ended isn't listed either.
 - A role belongs to a name, and so to each of that name's tokens. The server doesn't start unless each name has exactly one of the roles 1, 2 and 3.

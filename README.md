@@ -75,14 +75,24 @@ A request is one line of printable ASCII words, and the reply is `OK …` or `ER
 A run can take a decision past 65,536 if it adds at most 128 evaluations to it, and they cover another condition or include one that SHOW marks `needed`. Its END then takes as long as a SHOW.
 
 ## What's proved
-- The check of a report passes exactly when some inputs make the expression evaluate just those conditions, with those values and that outcome.
-- A pair that the search finds differs in its condition and the outcome, and agrees on every other condition that both evaluated. If it finds none, the evaluations that it was given have none.
+**Reports**
+- A report's letters are read as they were sent, and its run keeps it only if some inputs make its own build's expression evaluate just those conditions, with those values and that outcome.
+- Such a report is never called a contradiction. It's kept if it has a letter for each condition and the run has room.
+
+**Saving**
+- Saving a failed run leaves the evidence as it was. Saving a passed run adds its reports to its own build, and nothing else.
+- No command changes or removes anything that's saved, and each piece of evidence is saved along with a passing run of its own build.
+- Looking up a decision's evidence gives all of that build's, oldest first, and no other's.
+
+**Reviewing**
+- SHOW has a line for each condition, and says `covered` exactly when two evaluations in the evidence differ in that condition and the outcome, and agree on every other condition that both evaluated. The pair that it picks is such a pair. The count of a decision's covered conditions follows the same rule.
 - Such a pair of checked reports shows a real effect: with all the other conditions held fixed, that condition alone changes the decision.
-- Saving a failed run leaves the evidence as it was. Saving a passed run adds its reports to its own build, and nothing else. Looking up a decision's evidence gives all of that build's, and no other's.
-- A suggested pair is one that the expression can produce, and that supports its condition. A condition is called impossible only if it can never change the decision. That the search doesn't give up too soon is only tested.
+- Once a condition is covered, SHOW picks the same pair for it, whatever commands come later.
+- SHOW says `uncovered impossible` only of a condition that can never change the decision. That the search doesn't give up too soon is only tested.
+- The expression can produce a suggested pair, and once both halves are evidence, its condition is covered. An evaluation is marked `needed` exactly when it isn't evidence.
+- The search for each suggestion is given the evidence and all the earlier suggestions. That it reuses one of them when it can is only tested.
+- The check at a full decision lets in up to 128 evaluations if they cover another condition or include half of a suggested pair, and a decision that it has let off can't stop the run from being saved. That END makes this check is only tested.
 
-The proofs about saving and looking up assume that the store's tables work as documented.
+**Where the proofs stop.** They take an expression to be whatever the parser makes of the saved text, and assume that the store's tables work as documented. They say nothing of a call that panics. They don't follow a run from one request to the next, so each new piece of evidence is checked against its expression again at run time, and a run that fails that check isn't saved.
 
-Two rules are checked on every change, which isn't saved if it breaks one. Nothing saved is changed or removed, and each piece of evidence names a passing run of its own build.
-
-The rest is only tested: reading expressions and requests, writing replies and totals, that each command calls the functions above with the right values, sign-in and roles, the limits, and that what was confirmed survives a crash or a power failure.
+The rest is only tested: reading expressions and requests, that each command calls the functions above with the right values, writing a pair with the runs that it cites, COVERAGE's lines and totals, the other replies, sign-in and roles, the limits, and that what was confirmed survives a crash or a power failure. One test sends generated runs to the whole server, and compares what reviewers see with a plain model.
