@@ -1,3 +1,5 @@
+import ./decision { Decision }
+
 fn seen(text: Str) -> Evaluation {
   (values, outcome) = text.cut(' ')
   Evaluation.parse(values, outcome else "") else panic("the test has a typo")
@@ -29,3 +31,15 @@ test "each condition gets the pair that was completed first" {
 }
 
 expect find_pairs([]).all(pair => pair is none)
+
+test "half a million evaluations are searched without comparing every two" {
+  root = Decision.parse(chain("c", 19, "^")).expression
+  found = find_pairs(List.filled_by(1 << 19, inputs => root.evaluate(u64(inputs))))
+  for condition in 0..19 {
+    expect found[condition] == Pair { earlier: 0, later: 1 << condition }
+  }
+}
+
+fn chain(prefix: Str, count: Size, operator: Str) -> Text {
+  List.filled_by(count, i => "{prefix}{i}").join(operator)
+}
