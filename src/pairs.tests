@@ -1,3 +1,4 @@
+import random
 import ./decision { Decision }
 
 fn seen(text: Str) -> Evaluation {
@@ -38,6 +39,43 @@ test "half a million evaluations are searched without comparing every two" {
   for condition in 0..19 {
     expect found[condition] == Pair { earlier: 0, later: 1 << condition }
   }
+}
+
+test "the search stays quick whatever the expression's shape" {
+  evaluations = exercise(each(shapes()), 150_000, seed: 1)
+  expect find_pairs(evaluations).size == 64  // Comparing every two would run out of steps.
+}
+
+test "the search finds the pairs that comparing every two evaluations does" {
+  evaluations = exercise(each(shapes()), each(40, 1000), seed: 2)
+  var expected: List<Pair?> = List.filled(64, none)
+  for later, b in evaluations {
+    for earlier, a in evaluations[..later] {
+      if supported_condition(a, b) is some(condition) and expected[condition] is none {
+        expected[condition] = Pair { earlier, later }
+      }
+    }
+  }
+
+  expect find_pairs(evaluations) == expected
+}
+
+// These give few pairs or many, and skip nothing, a little or half of their conditions.
+fn shapes() -> List<Text> {
+  [
+    chain("c", 12, "^"),
+    chain("c", 64, "^"),
+    "mode && {chain("a", 20, "^")} || !mode && {chain("b", 20, "^")}",
+    "({chain("a", 16, "^")} || {chain("b", 16, "^")}) && {chain("c", 16, "^")}",
+    List.filled_by(16, i => "(a{i} && b{i})").join("^"),
+    List.filled_by(16, i => "a{i} && b{i} && c{i} && d{i}").join("||"),
+  ]
+}
+
+fn exercise(source: Str, times: Size, seed: Int) -> List<Evaluation> {
+  root = Decision.parse(source).expression
+  var rng = random.new(seed)
+  List.filled_by(times, _ => root.evaluate(rng.next()))
 }
 
 fn chain(prefix: Str, count: Size, operator: Str) -> Text {
