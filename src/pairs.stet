@@ -1,5 +1,7 @@
 // Finds the pairs of evaluations which show that a condition can change its decision.
-import ./evaluation { Condition, Conditions, Evaluation, includes, max_conditions, only }
+part pairs_search
+
+import ./evaluation { Condition, Conditions, Evaluation, includes, max_conditions, only, Value }
 import ./expression { Expression, skipped_conditions_are_ignored }
 
 // SPEC.md's rule: the pair differs in the chosen condition and the outcome, and agrees on every
@@ -59,25 +61,13 @@ pub fn find_pairs(evaluations: [Evaluation]) -> List<Pair?> {
     is_right(result[chosen], evaluations, evaluations.size, chosen)
   }
 
-  var found: List<Pair?> = List.filled(max_conditions, none)
-  for later in 0..evaluations.size {
-    for earlier in 0..later {
-      invariant every chosen in 0..max_conditions {
-        is_right(found[chosen], evaluations, later, chosen)
-      }
-
-      invariant every chosen in 0..max_conditions {
-        if found[chosen] is none {
-          every i in 0..earlier { not supports(evaluations[i], evaluations[later], chosen) }
-        }
-      }
-
-      condition = supported_condition(evaluations[earlier], evaluations[later]) else continue
-      if found[condition] is none { found[condition] = Pair { earlier, later } }
-    }
+  var search = Search { evaluations, found: List.filled(max_conditions, none) }
+  search.compare_groups(with_outcome(evaluations, true), with_outcome(evaluations, false))
+  prove every j in 0..evaluations.size {
+    every i in 0..j { search.has_considered(i, j) and search.has_considered(j, i) }
   }
 
-  found
+  search.found
 }
 
 // Either the answer is the first pair to support the condition, or no two of the first `searched`
