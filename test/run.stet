@@ -21,6 +21,7 @@ fn main() {
   deepest_decisions(port)
   fullest_decision(port)
   suggestions_for_full_decisions(port)
+  suggestions_beside_other_evidence(port)
   largest_run(port)
 
   if exec.stop(server, :term, 10s) is not :exited(0) { panic("the server didn't stop cleanly") }
@@ -105,6 +106,26 @@ fn suggestions_for_full_decisions(port: net.Port) {
   send_all(edit rig, ["BEGIN full both", "EVAL e {open}", parity_report("d", 65_536)])
   check(edit rig, "END passed", "OK 6")
   check_listing(edit ci, "COVERAGE full", 3, "full 19/82")
+}
+
+// A test that's written for a suggestion also passes through the firmware's busiest decision.
+fn suggestions_beside_other_evidence(port: net.Port) {
+  var ci = sign_in(port, "ci"), rig = sign_in(port, "rig")
+  send_all(edit ci, ["DECISION soak busy {chain(18, "&")} && gate", "DECISION soak alarm low"])
+  ordinary = List.filled_by(160_000, inputs => "EVAL busy {letters(inputs, 18)}- F")
+  send_all(edit rig, ["BEGIN soak first"] + ordinary[..65_536] + ["END passed"])
+
+  for_low = ["BEGIN soak low", "EVAL alarm F F", "EVAL alarm T T", ordinary[65_536], "END passed"]
+  send_all(edit rig, for_low)
+  check_listing(edit ci, "COVERAGE soak", 3, "soak 1/20")
+
+  (shut, open) = ("{"T".repeat(18)}F F", "{"T".repeat(18)}T T")
+  check(edit ci, "SHOW soak busy", "OK 20")
+  for _ in 0..19 { ci.connection.skip_line() }
+  expect_line(edit ci, "gate uncovered {shut} needed / {open} needed")
+  send_all(edit rig, ["BEGIN soak gate", "EVAL busy {shut}", "EVAL busy {open}"])
+  send_all(edit rig, ordinary[65_536..] + ["END passed"])
+  check_listing(edit ci, "COVERAGE soak", 3, "soak 2/20")
 }
 
 // The names are as long as they can be, since every row of evidence has two of them.
