@@ -201,6 +201,8 @@ pub fn State.save_run(
   ended: Moment,
   exempt: Set<Name>,
 ) -> RunNumber fails Overfull {
+  // A run is never turned away, whatever is saved already, or a suggestion in it would be lost.
+  claim succeeds
   claim if fails full { verdict is :passed and not exempt.has(full.decision) }
   claim if verdict is :failed { identical(@evidence, old @evidence) }
 
