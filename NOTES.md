@@ -4,7 +4,7 @@
 - **Is a name that appears twice in a decision one condition?** Here it is, so `a && b || !a && c` has three. Some standards count each appearance. To get that, give each appearance its own name.
 - **Does a rejected report spoil its run?** Here it doesn't. The run's other reports count if its test passes, and reviewers see how many were rejected.
 - **Does a test that fails once and passes later count?** Here the verdict belongs to the run, and is final. The run that passed counts, and the one that failed doesn't.
-- **How far should a decision's limit of evaluations give way to rule 5?** Here a run may go over it by 128 evaluations, if it covers a condition or has a combination that's suggested when it ends. So at a full decision, a suggestion is still refused if its run has more new evaluations than that, or if SHOW no longer suggests it and its other half is neither saved nor in the run. Taking every such run would leave no limit on the search for pairs.
+- **Should the cost of a query be limited?** Here it isn't, since any limit on a decision's evidence would break rule 5 or 6. If an expression repeats many names and skips them in unrelated ways, the search can still compare most pairs: one that was built for that took 6 s with 65,000 evaluations, and 80 s with 260,000. A query also runs to its end after its client has left. Rigs are served meanwhile. The alternative is a time limit, which would leave such a build without an answer.
 
 ## Rules that must always hold
 1. The pair that I'm shown for a condition differs in that condition and in the outcome, and agrees on every other condition that both evaluated.
@@ -21,5 +21,5 @@
 - A report contradicts its expression if it evaluates a condition that would have been skipped, or the reverse, even when its outcome is right.
 - The two halves of a pair may come from one run or from two. Each cites the first passing run that reported it, and once a condition is covered, later runs don't change its pair.
 - A suggestion reuses an evaluation from the evidence, or from an earlier condition's suggestion, if one can be half of its pair. That search stops after 10,000 steps, so with a lot of evidence it may ask for two new evaluations where one would do.
-- A run that would take a decision over its limit of evaluations is refused whole at END, and isn't listed, unless it helps to cover that decision as README.md describes. A run that never ended isn't listed either.
+- A run that never ended isn't listed.
 - A role belongs to a name, and so to each of that name's tokens. The server doesn't start unless each name has exactly one of the roles 1, 2 and 3.

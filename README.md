@@ -70,9 +70,9 @@ A request is one line of printable ASCII words, and the reply is `OK …` or `ER
 
 **An error** of `syntax`, `denied`, `order` or `down` closes the connection. The others are `expression`, `conflict`, `missing`, `values`, `contradiction` and `quota`.
 
-**Limits.** A line has 8,192 bytes, and the name of a build, a decision or a test 128. An expression has 64 conditions, which appear 256 times in all, each inside at most 1,024 `(` and `!` together. A build has 100,000 decisions, each with 65,536 different evaluations. A run has 100,000 different reports, and any number of repeats.
+**Limits.** A line has 8,192 bytes, and the name of a build, a decision or a test 128. An expression has 64 conditions, which appear 256 times in all, each inside at most 1,024 `(` and `!` together. A build has 100,000 decisions. A run has 100,000 different reports, and any number of repeats.
 
-A run can take a decision past 65,536 if it adds at most 128 evaluations to it, and they cover another condition or include one that SHOW marks `needed`. Its END then takes as long as a SHOW.
+A decision can have any number of evaluations. SHOW and COVERAGE search them each time, which takes about 0.1 s for 65,000 different ones, and 2 to 7 s for a million. NOTES.md has the worst case.
 
 ## What's proved
 **Reports**
@@ -80,6 +80,7 @@ A run can take a decision past 65,536 if it adds at most 128 evaluations to it, 
 - Such a report is never called a contradiction. It's kept if it has a letter for each condition and the run has room.
 
 **Saving**
+- A run is never refused for what it holds or what's already saved, though a full or failed disk, or a lack of memory, can stop it.
 - Saving a failed run leaves the evidence as it was. Saving a passed run adds its reports to its own build, and nothing else.
 - No command changes or removes anything that's saved, and each piece of evidence is saved along with a passing run of its own build.
 - Looking up a decision's evidence gives all of that build's, oldest first, and no other's.
@@ -91,7 +92,6 @@ A run can take a decision past 65,536 if it adds at most 128 evaluations to it, 
 - SHOW says `uncovered impossible` only of a condition that can never change the decision. That the search doesn't give up too soon is only tested.
 - The expression can produce a suggested pair, and once both halves are evidence, its condition is covered. An evaluation is marked `needed` exactly when it isn't evidence.
 - The search for each suggestion is given the evidence and all the earlier suggestions. That it reuses one of them when it can is only tested.
-- The check at a full decision lets in up to 128 evaluations if they cover another condition or include half of a suggested pair, and a decision that it has let off can't stop the run from being saved. That END makes this check is only tested.
 
 **Where the proofs stop.** They take an expression to be whatever the parser makes of the saved text, and assume that the store's tables work as documented. They say nothing of a call that panics. They don't follow a run from one request to the next, so each new piece of evidence is checked against its expression again at run time, and a run that fails that check isn't saved.
 

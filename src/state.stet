@@ -10,7 +10,6 @@ import ./rejection { Rejection }
 
 pub const max_name_size = 128
 const max_decisions_per_build = 100_000
-pub const max_evaluations_per_decision = 65_536  // Finding pairs compares every two of them.
 
 // The name of a build, a decision or a test.
 pub type Name = Text where 1 <= it.size <= max_name_size
@@ -189,25 +188,13 @@ pub fn State.runs_after(
   @runs.all().under(build).after((build, after)).limit(limit).map(row => (row.key().1, row.value()))
 }
 
-// A run would have taken this decision over its limit of evaluations.
-pub data Overfull { decision: Name }
-
-// The `exempt` decisions may go over their limit. If this fails, the change that it's in has to be
-// discarded.
-pub fn State.save_run(
-  edit self,
-  run: OpenRun,
-  verdict: Verdict,
-  ended: Moment,
-  exempt: Set<Name>,
-) -> RunNumber fails Overfull {
+pub fn State.save_run(edit self, run: OpenRun, verdict: Verdict, ended: Moment) -> RunNumber {
   // A run is never turned away, whatever is saved already, or a suggestion in it would be lost.
   claim succeeds
-  claim if fails full { verdict is :passed and not exempt.has(full.decision) }
   claim if verdict is :failed { identical(@evidence, old @evidence) }
 
   // A run that passed adds all of its reports to its own build, and nothing else to any build.
-  claim if succeeds and verdict is :passed {
+  claim if verdict is :passed {
     every build: Name {
       every report: Report {
         @has_evidence(build, report)
@@ -219,15 +206,13 @@ pub fn State.save_run(
 
   // It's saved under a new number, which its new evidence cites, and all else is left alone.
   claim identical(@decisions, old @decisions)
-  claim if succeeds {
-    result == (old self).run_count(run.build) + 1
-      and (old @runs).row((run.build, result)) is none
-      and @runs.row((run.build, result))?.verdict == verdict
-      and @runs.differs_only_at(old @runs, (run.build, result))
-      and @run_count(run.build) == result
-      and every build: Name { @run_count(build) >= (old self).run_count(build) }
-      and @adds_evidence_to(old self, run.build, result)
-  }
+  claim result == (old self).run_count(run.build) + 1
+    and (old @runs).row((run.build, result)) is none
+    and @runs.row((run.build, result))?.verdict == verdict
+    and @runs.differs_only_at(old @runs, (run.build, result))
+    and @run_count(run.build) == result
+    and every build: Name { @run_count(build) >= (old self).run_count(build) }
+    and @adds_evidence_to(old self, run.build, result)
 
   number = @runs.count_under(run.build) + 1
   @runs.insert((run.build, number), Run {
@@ -252,13 +237,7 @@ pub fn State.save_run(
     }
 
     key = (run.build, report.decision, report.evaluation)
-    if @evidence.has(key) { continue }
-    if not exempt.has(report.decision)
-        and @evidence.count_under((run.build, report.decision)) >= max_evaluations_per_decision {
-      fail Overfull { decision: report.decision }
-    }
-
-    @evidence.insert(key, number)
+    if not @evidence.has(key) { @evidence.insert(key, number) }
   }
 
   number

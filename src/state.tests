@@ -9,7 +9,7 @@ fn is_allowed(make_edit: fn(edit State)) -> Bool {
   for build in ["v1", "v2"] { before.add_decision(build, "d", Decision.parse("a")) }
   var run = OpenRun.begin(before, "v1", "t", "bench")
   run.report(before, "d", "T", "T")
-  for verdict in Verdict.all { _ = before.save_run(run, verdict, Moment.epoch(), Set()) }
+  for verdict in Verdict.all { _ = before.save_run(run, verdict, Moment.epoch()) }
 
   var after = copy before, tx = saved_state.fake_tx("", Moment.epoch())
   make_edit(edit after)

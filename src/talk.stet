@@ -6,7 +6,6 @@ import server/listener
 import server/rules
 import ./access { Accounts, Client }
 import ./decision { Decision }
-import ./end_run
 import ./open_run { OpenRun }
 import ./protocol { Query, Request }
 import ./rejection { Rejection }
@@ -83,7 +82,9 @@ fn Session.respond(edit self, request: Request) -> Text {
     }
     :end(verdict) => {
       run = @run.take() else fail Rejection(:order, "no run has begun")
-      "OK {end_run.save(run, verdict)}"
+      number =
+        database.change(rules.no_caller(), (state, tx) => state.save_run(run, verdict, tx.now))
+      "OK {number}"
     }
     :query(query) => answer(query)
     :ping => "OK"

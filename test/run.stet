@@ -19,8 +19,8 @@ fn main() {
 
   many_rigs(port)
   deepest_decisions(port)
-  fullest_decision(port)
-  suggestions_for_full_decisions(port)
+  busy_decision(port)
+  suggestions_for_busy_decisions(port)
   suggestions_beside_other_evidence(port)
   largest_run(port)
 
@@ -63,7 +63,7 @@ fn deepest_decisions(port: net.Port) {
   }
 }
 
-fn fullest_decision(port: net.Port) {
+fn busy_decision(port: net.Port) {
   var ci = sign_in(port, "ci"), rig = sign_in(port, "rig")
   check(edit ci, "DECISION full d {chain(64, "^")}", "OK c0 c1")
   check(edit rig, "BEGIN full exhaustive", "OK")
@@ -72,30 +72,26 @@ fn fullest_decision(port: net.Port) {
 
   // This differs from all of those in two conditions, so it covers neither.
   send_all(edit rig, ["BEGIN full one-more", parity_report("d", 3 << 16)])
-  check(edit rig, "END passed", "ERR quota")
-  send_all(edit rig, ["BEGIN full repeat", parity_report("d", 0)])
   check(edit rig, "END passed", "OK 2")
+  send_all(edit rig, ["BEGIN full repeat", parity_report("d", 0)])
+  check(edit rig, "END passed", "OK 3")
 
   check_listing(edit ci, "COVERAGE full", 2, "full 16/64")
   check_listing(edit ci, "SHOW full d", 65, "c0^c1")
 }
 
-// This adds a second full decision to that build. None of its evidence has reached `gate`.
-fn suggestions_for_full_decisions(port: net.Port) {
+// This adds a second busy decision to that build. None of its evidence has reached `gate`.
+fn suggestions_for_busy_decisions(port: net.Port) {
   var ci = sign_in(port, "ci"), rig = sign_in(port, "rig")
   check(edit ci, "DECISION full e {chain(17, "&")} && gate", "OK c0 c1")
   check(edit rig, "BEGIN full exhaustive", "OK")
   send_all(edit rig, List.filled_by(65_536, inputs => "EVAL e {letters(inputs, 17)}- F"))
-  check(edit rig, "END passed", "OK 3")
+  check(edit rig, "END passed", "OK 4")
 
   (shut, open) = ("{"T".repeat(17)}F F", "{"T".repeat(17)}T T")
   check(edit ci, "SHOW full e", "OK 19")
   for _ in 0..18 { ci.connection.skip_line() }
   expect_line(edit ci, "gate uncovered {shut} needed / {open} needed")
-
-  // Helping one decision doesn't let a run overfill the other.
-  send_all(edit rig, ["BEGIN full mixed", "EVAL e {shut}", parity_report("d", 3 << 16)])
-  check(edit rig, "END passed", "ERR quota d ")
 
   // Two rigs send the first half at once. It covers nothing by itself.
   _ = tasks.map_index(2, _ => {
@@ -103,9 +99,11 @@ fn suggestions_for_full_decisions(port: net.Port) {
     send_all(edit other, ["BEGIN full half", "EVAL e {shut}", "END passed"])
   })
 
+  send_all(edit rig, ["BEGIN full mixed", "EVAL e {shut}", parity_report("d", 3 << 20)])
+  check(edit rig, "END passed", "OK 7")
   send_all(edit rig, ["BEGIN full both", "EVAL e {open}", parity_report("d", 65_536)])
-  check(edit rig, "END passed", "OK 6")
-  check_listing(edit ci, "COVERAGE full", 3, "full 19/82")
+  check(edit rig, "END passed", "OK 8")
+  check_listing(edit ci, "COVERAGE full", 3, "full 20/82")  // That's 18 of d's, and 2 of e's.
 }
 
 // A test that's written for a suggestion also passes through the firmware's busiest decision.
@@ -125,7 +123,9 @@ fn suggestions_beside_other_evidence(port: net.Port) {
   expect_line(edit ci, "gate uncovered {shut} needed / {open} needed")
   send_all(edit rig, ["BEGIN soak gate", "EVAL busy {shut}", "EVAL busy {open}"])
   send_all(edit rig, ordinary[65_536..] + ["END passed"])
-  check_listing(edit ci, "COVERAGE soak", 3, "soak 2/20")
+
+  // `open` also pairs with FTT…T to cover c0.
+  check_listing(edit ci, "COVERAGE soak", 3, "soak 3/20")
 }
 
 // The names are as long as they can be, since every row of evidence has two of them.
