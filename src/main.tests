@@ -21,8 +21,10 @@ fn with_server(scenario: fn()) {
 }
 
 // Sends lines on the named connection, which stays open, and returns the replies.
-fn send(connection: Str, lines: Str) -> Text {
-  write_bytes(connection, "{lines}\n", 10s).bytes().utf8_lossy().trim_end()
+fn send(connection: Str, lines: Str) -> Text { send_part(connection, "{lines}\n").trim_end() }
+
+fn send_part(connection: Str, text: Str) -> Text {
+  write_bytes(connection, text, 10s).bytes().utf8_lossy()
 }
 
 // The start of the connection's name picks its token, so "rig-2" is a rig.
@@ -392,6 +394,15 @@ test "a rig can be quiet for most of an hour in the middle of a run" {
     expect send("rig", "BEGIN v1 soak") == "OK"
     scenarios.wait(55m)
     expect send("rig", "END passed") == "OK 1"
+  })
+}
+
+test "a rig whose output is buffered can pause in the middle of a line" {
+  with_server(() => {
+    upload_pace("v1")
+    expect send_part("rig", "BEGIN v1 soak\nEVAL pace T") == "OK\n"
+    scenarios.wait(1m)
+    expect send("rig", "F T\nEND passed") == "OK\nOK 1"
   })
 }
 
