@@ -406,6 +406,25 @@ test "a rig whose output is buffered can pause in the middle of a line" {
   })
 }
 
+test "wherever a rig pauses, its run is kept for an hour and then dropped" {
+  with_server(() => {
+    upload_pace("v1")
+    rest = "EVAL pace TF T\r\nEND passed\r\n"
+    cut = each(0, 1, 14, 15, 16, 20, 27)
+    (pause, is_kept) = each((59m, true), (61m, false))
+    _ = send_part("rig", "BEGIN v1 soak\n{rest[..cut]}")
+    scenarios.wait(pause, jumps: 10)
+    expect send_part("rig", rest[cut..]).ends_with("OK 1\n") == is_kept
+  })
+}
+
+test "a stranger can't hold a connection by sending its first line slowly" {
+  with_server(() => {
+    // A write after the close opens a new connection, so this stops at the first close.
+    expect List.filled(7, "A").any(byte => write_bytes("stranger", byte, 10s).is_closed())
+  })
+}
+
 test "the server doesn't start unless each name has one known role" {
   listed = each("ann 4 0123456789abcdef\n", "ann 1 0123456789abcdef\nann 2 fedcba9876543210\n")
   scenarios.run(main, autostart: false, files: [("tokens", listed)], () => {
