@@ -49,7 +49,7 @@ A request is one line of printable ASCII words, and the reply is `OK …` or `ER
 
 | Request | Who | Reply |
 |-|-|-|
-| `AUTH token` | everyone, as the first line | `OK name` |
+| `AUTH token` | everyone, as the first line and within a minute | `OK name` |
 | `DECISION build decision expression` | an uploader | `OK` and the conditions, in the order that reports give them |
 | `BEGIN build test` | a rig | `OK` |
 | `EVAL decision values outcome` | a rig, in a run | `OK` |

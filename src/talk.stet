@@ -2,6 +2,7 @@
 import cores
 import error
 import net
+import tasks
 import server/listener
 import server/rules
 import ./access { Accounts, Client }
@@ -13,10 +14,11 @@ import ./review
 import ./state { database }
 
 const max_line_size = 8_192
+const sign_in_timeout = 1m
 const signed_in_idle_timeout = 1h  // A bench test can be quiet for a long time.
 
+// There's no `request_read_timeout`, since a rig's buffered output can stop partway through a line.
 pub const options: listener.Options = listener.Options {
-  request_read_timeout: 30s,
   shutdown_timeout: 4s,
   files_per_connection: 0,
   memory_per_connection: 1 << 20,  // An open run usually has a few thousand different reports.
@@ -26,7 +28,7 @@ type Session { client: Client, run: OpenRun? = none }
 
 pub fn handle_connection(edit connection: listener.Connection, accounts: Accounts) {
   connection.mark_idle()
-  first_line = connection.read_line(max_line_size)
+  first_line = tasks.limit_waits(sign_in_timeout, () => connection.read_line(max_line_size))
   client = accounts.sign_in(connection.socket, protocol.parse_auth(first_line)) catch rejection {
     return connection.send("{rejection.reply()}\n")
   }
