@@ -345,6 +345,18 @@ test "whatever fails, a confirmed decision is kept" {
   })
 }
 
+test "a saved run or decision is confirmed without waiting for the next one" {
+  with_server(() => {
+    upload_pace("v1")
+    scenarios.set_disk_fault(:slow(2s))
+    (who, lines, first_replies) = each(
+      ("rig", "BEGIN v1 a\nEND passed\nBEGIN v1 b\nEND passed", "OK\nOK 1"),
+      ("ci", "DECISION v1 d a\nDECISION v1 e b", "OK a"),
+    )
+    expect send(who, lines) == first_replies
+  })
+}
+
 // ## Connections
 
 test "a line that isn't a request closes the connection, and the lines after it aren't run" {
