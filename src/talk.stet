@@ -42,7 +42,12 @@ fn serve_requests(edit connection: listener.Connection, take session: Session) {
   loop {
     connection.mark_idle()
     line = connection.read_line(max_line_size)
-    reply = session.respond(protocol.parse(line)) catch e {
+    var is_write = false
+    reply = {
+      request = protocol.parse(line)
+      is_write = request is :decision(..) | :end(_)
+      session.respond(request)
+    } catch e {
       match e {
         Rejection(rejection) if rejection.reason.closes_connection =>
           return connection.send("{rejection.reply()}\n")
@@ -60,7 +65,9 @@ fn serve_requests(edit connection: listener.Connection, take session: Session) {
       }
     }
 
+    // `send` would hold a confirmation back until the requests behind it were done.
     connection.send("{reply}\n")
+    if is_write { connection.flush() }
   }
 }
 
