@@ -55,6 +55,13 @@ test "a decision can be uploaded again, but can only differ in another build" {
   })
 }
 
+test "a mistake's column counts the expression as it was sent" {
+  with_server(() => {
+    expect send("ci", "DECISION v1 d due    &&    1")
+      == "ERR expression column 14: expected the name of a condition"
+  })
+}
+
 test "of two different decisions uploaded at once under one name, just one is accepted" {
   with_server(() => {
     for i in 0..2 { sign_in("ci-{i}") }
