@@ -16,6 +16,7 @@
 
 ## Other rules
 - A build's decision can't be changed. Uploading it again is fine if only spaces or redundant parentheses differ. To correct one, upload under a new build name.
+- An expression is saved and shown as it was first sent, and an error's column counts from its first character.
 - A build exists from its first decision, and can be given more at any time. Its total counts only the decisions that have been uploaded.
 - A skipped condition has no value, so a pair has to have its chosen condition true in one evaluation and false in the other.
 - A report contradicts its expression if it evaluates a condition that would have been skipped, or the reverse, even when its outcome is right.

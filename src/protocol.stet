@@ -28,7 +28,7 @@ pub fn parse(line: [u8]) -> Request fails Rejection {
   words = text.words().list()
   match words {
     ["DECISION", build, name, _, ..] =>
-      :decision(parse_name(build), parse_name(name), words[3..].join(" "))
+      :decision(parse_name(build), parse_name(name), text_after(text, words[..3]))
     ["BEGIN", build, test] => :begin(parse_name(build), parse_name(test))
     ["EVAL", decision, values, outcome] => :report(parse_name(decision), values, outcome)
     ["END", "passed"] => :end(:passed)
@@ -47,6 +47,13 @@ pub fn parse(line: [u8]) -> Request fails Rejection {
 // What one client sends is shown to others, so it mustn't hold a terminal's control codes.
 fn printable(line: [u8]) -> Str? {
   if line.all(c => c is ' '..='~' | '\t') { line.utf8() } else { none }
+}
+
+// Returns the rest of a line that begins with these words, keeping the spaces inside it.
+fn text_after(line: Str, words: [Str]) -> Text {
+  var rest = line.trim()
+  for word in words { rest = rest.trim_prefix(word).trim_start() }
+  rest
 }
 
 fn parse_name(word: Str) -> Name {
