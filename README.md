@@ -88,6 +88,7 @@ A decision can have any number of evaluations. SHOW and COVERAGE search them eac
 **Reviewing**
 - SHOW has a line for each condition, and says `covered` exactly when two evaluations in the evidence differ in that condition and the outcome, and agree on every other condition that both evaluated. The pair that it picks is such a pair. The count of a decision's covered conditions follows the same rule.
 - Such a pair of checked reports shows a real effect: with all the other conditions held fixed, that condition alone changes the decision.
+- SHOW writes both halves of a pair, and cites each that's evidence by the run that it was saved with, and that run's test.
 - Once a condition is covered, SHOW picks the same pair for it, whatever commands come later.
 - SHOW says `uncovered impossible` only of a condition that can never change the decision. That the search doesn't give up too soon is only tested.
 - The expression can produce a suggested pair, and once both halves are evidence, its condition is covered. An evaluation is marked `needed` exactly when it isn't evidence.
@@ -95,4 +96,4 @@ A decision can have any number of evaluations. SHOW and COVERAGE search them eac
 
 **Where the proofs stop.** They take an expression to be whatever the parser makes of the saved text, and assume that the store's tables work as documented. They say nothing of a call that panics. They don't follow a run from one request to the next, so each new piece of evidence is checked against its expression again at run time, and a run that fails that check isn't saved.
 
-The rest is only tested: reading expressions and requests, that each command calls the functions above with the right values, writing a pair with the runs that it cites, COVERAGE's lines and totals, the other replies, sign-in and roles, the limits, and that what was confirmed survives a crash or a power failure. One test sends generated runs to the whole server, and compares what reviewers see with a plain model.
+The rest is only tested: reading expressions and requests, that each command calls the functions above with the right values, the letters that an evaluation is written with, COVERAGE's lines and totals, the other replies, sign-in and roles, the limits, and that what was confirmed survives a crash or a power failure. One test sends generated runs to the whole server, and compares what reviewers see with a plain model.

@@ -73,6 +73,9 @@ type Subject { saved: read State, build: Name, name: Name, decision: Decision }
 fn Subject.status(self, finding: Finding) -> Text {
   claim result.starts_with("covered ") == (finding is :covered(..))
   claim (result == "uncovered impossible") == (finding is :uncovered(:impossible))
+  claim if finding is :covered(a, b) | :uncovered(:pair(a, b)) {
+    result.ends_with("covered {@cite(a)} / {@cite(b)}")
+  }
 
   match finding {
     :covered(first, second) => "covered {@pair(first, second)}"
@@ -90,6 +93,9 @@ fn Subject.pair(self, first: Evaluation, second: Evaluation) -> Text {
 fn Subject.cite(self, cited: Evaluation) -> Text {
   claim (result == "{cited.format(@decision.conditions.size)} needed")
     == not @saved.has_evidence(@build, Report { decision: @name, evaluation: cited })
+  claim if @saved.first_run_with(@build, @name, cited) is some((first, its_run)) {
+    result == "{cited.format(@decision.conditions.size)} run={first} test={its_run.test}"
+  }
 
   values = cited.format(@decision.conditions.size)
   (number, run) = @saved.first_run_with(@build, @name, cited) else return "{values} needed"

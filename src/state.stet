@@ -208,7 +208,9 @@ pub fn State.save_run(edit self, run: OpenRun, verdict: Verdict, ended: Moment) 
   claim identical(@decisions, old @decisions)
   claim result == (old self).run_count(run.build) + 1
     and (old @runs).row((run.build, result)) is none
-    and @runs.row((run.build, result))?.verdict == verdict
+    and @runs.row((run.build, result)) is some(row)
+    and row.verdict == verdict
+    and row.test == run.test
     and @runs.differs_only_at(old @runs, (run.build, result))
     and @run_count(run.build) == result
     and every build: Name { @run_count(build) >= (old self).run_count(build) }
@@ -308,6 +310,10 @@ pub fn State.first_run_with(
   name: Name,
   reported: Evaluation,
 ) -> (RunNumber, Run)? {
+  claim if result is some((first, run)) {
+    @evidence.row((build, name, reported)) == first and @runs.row((build, first)) == run
+  }
+
   number = try @evidence.get((build, name, reported))
   (number, @runs.get((build, number)) else panic("evidence is saved along with its run"))
 }
