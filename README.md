@@ -80,6 +80,7 @@ A decision can have any number of evaluations. SHOW and COVERAGE search them eac
 - Such a report is never called a contradiction. It's kept if it has a letter for each condition and the run has room.
 
 **Saving**
+- An upload is accepted only if its build then has that expression, with the same conditions. That a good one is accepted is only tested.
 - A run is never refused for what it holds or what's already saved, though a full or failed disk, or a lack of memory, can stop it.
 - Saving a failed run leaves the evidence as it was. Saving a passed run adds its reports to its own build, and nothing else.
 - No command changes or removes anything that's saved, and each piece of evidence is saved along with a passing run of its own build.

@@ -157,6 +157,14 @@ pub fn State.decision(self, build: Name, name: Name) -> Decision fails Rejection
 
 // Uploading the same decision again does nothing, so an upload that was cut off can be repeated.
 pub fn State.add_decision(edit self, build: Name, name: Name, uploaded: Decision) fails Rejection {
+  // An upload is never confirmed while rigs would be checked against some other expression.
+  claim if succeeds {
+    @decisions.row((build, name)) == uploaded.source
+      or (@uploaded(build, name) is some(kept)
+        and kept.conditions == uploaded.conditions
+        and kept.expression == uploaded.expression)
+  }
+
   if @decisions.get((build, name)) is some(source) {
     saved = parse_saved(source)
     if saved.conditions == uploaded.conditions and saved.expression == uploaded.expression {
