@@ -1,5 +1,6 @@
 // These tests run the real main on a simulated network, disk and clock.
 import tasks
+import time
 import server/scenarios { close, power_loss, start, write_bytes }
 import ./model { Build, Inputs, is_pair }
 
@@ -145,6 +146,15 @@ test "two passing tests of one build make a pair, which later runs don't change"
   })
 }
 
+test "a build's total adds up all of its decisions" {
+  with_server(() => {
+    _ = send("ci", "DECISION v1 d a\nDECISION v1 e a || b\nDECISION v1 f a & b & c")
+    reports = ["d T T", "d F F", "e T- T", "e FT T", "e FF F", "f TTT T"]
+    _ = send("rig", "BEGIN v1 t\nEVAL {reports.join("\nEVAL ")}\nEND passed")
+    expect send("reviewer", "COVERAGE v1") == "OK 4\nv1 3/6\nd 1/1\ne 2/2\nf 0/3"
+  })
+}
+
 test "a pair stays the same when a later run, or a restart, offers another" {
   with_server(() => {
     _ = send("ci", "DECISION v1 pace a && (b || c)")
@@ -242,6 +252,19 @@ test "builds and runs are listed in order, from where the last page ended" {
     expect runs_without_times("RUNS v1 1")
       == ["OK 1", "2 failed test=noise rig=bench accepted=0 rejected=0"]
     expect send("reviewer", each("RUNS v3", "COVERAGE v3", "SHOW v1 d")).starts_with("ERR missing")
+  })
+}
+
+test "a run is listed with the time of its END" {
+  with_server(() => {
+    upload_pace("v1")
+    expect send("rig", "BEGIN v1 t") == "OK"
+    scenarios.wait(1m)
+    sent = Clock.now()
+    expect send("rig", "END passed") == "OK 1"
+    confirmed = Clock.now()
+    listed = send("reviewer", "RUNS v1").cut_text(" ended=").1 else panic("RUNS gave no time")
+    expect time.parse(listed) is some(ended) and sent.ms() <= ended.ms() <= confirmed.ms()
   })
 }
 
@@ -349,6 +372,30 @@ test "whatever fails, a confirmed decision is kept" {
 
     second = send("ci", "DECISION v1 d c")
     expect second == "ERR conflict d is already a && b" or (second == "OK c" and reply != "OK a b")
+  })
+}
+
+test "when the disk fails, a rig is told whether its run may have been saved, and is cut off" {
+  with_server(() => {
+    upload_pace("v1")
+    is_full = each(true, false)
+    scenarios.set_disk_fault(if is_full { :full } else { :error })
+    reply = write_bytes("rig", "BEGIN v1 t\nEND passed\nPING\n", 10s)
+    effect = if is_full { "nothing was saved" } else { "it may have been saved" }
+    expect reply.bytes().utf8_lossy() == "OK\nERR down {effect}\n"
+    expect reply.is_closed()
+  })
+}
+
+test "a repeated upload isn't confirmed before the first is on disk" {
+  with_server(() => {
+    sign_in("ci-2")
+    scenarios.set_disk_fault(:slow(2s))
+    expect write_bytes("ci", "DECISION v1 d a\n", 200ms).bytes().is_empty()
+    expect send("ci-2", "DECISION v1 d a") == "OK a"
+    scenarios.set_disk_fault(:ok)
+    cut_power_and_restart()
+    expect send("ci", "DECISION v1 d b") == "ERR conflict d is already a"
   })
 }
 
