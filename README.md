@@ -74,6 +74,8 @@ A request is one line of printable ASCII words, and the reply is `OK …` or `ER
 
 A decision can have any number of evaluations. SHOW and COVERAGE search them each time, which takes about 0.1 s for 65,000 different ones, and 2 to 7 s for a million. NOTES.md has the worst case.
 
+**Memory.** A query needs 100 to 200 bytes for each evaluation of its largest decision, and an open run up to 20 MB. If the server hasn't that much to spare, it resets that connection.
+
 ## What's proved
 **Reports**
 - A report's letters are read as they were sent, and its run keeps it only if some inputs make its own build's expression evaluate just those conditions, with those values and that outcome.
@@ -97,4 +99,4 @@ A decision can have any number of evaluations. SHOW and COVERAGE search them eac
 
 **Where the proofs stop.** They take an expression to be whatever the parser makes of the saved text, and assume that the store's tables work as documented. They say nothing of a call that panics. They don't follow a run from one request to the next, so each new piece of evidence is checked against its expression again at run time, and a run that fails that check isn't saved.
 
-The rest is only tested: reading expressions and requests, that each command calls the functions above with the right values, the letters that an evaluation is written with, COVERAGE's lines and totals, the other replies, sign-in and roles, the limits, and that what was confirmed survives a crash or a power failure. One test sends generated runs to the whole server, and compares what reviewers see with a plain model.
+The rest is only tested: reading expressions and requests, that each command calls the functions above with the right values, the letters that an evaluation is written with, COVERAGE's lines and totals, the other replies, sign-in and roles, the limits and timeouts, that the search for pairs ends and is quick, and that what was confirmed survives a crash or a power failure. One test sends generated runs to the whole server, and compares what reviewers see with a plain model.
