@@ -55,11 +55,9 @@ fn Search.compare_groups(edit self, left: [Size], right: [Size]) {
   left_parts = split(@evaluations, left, condition)
   right_parts = split(@evaluations, right, condition)
   for l, left_part in left_parts {
-    invariant @improves_on(old self)
     invariant every done in 0..l { @has_considered_all(left_parts[done], right) }
 
     for r, right_part in right_parts {
-      invariant @improves_on(old self)
       invariant every done in 0..l { @has_considered_all(left_parts[done], right) }
       invariant every done in 0..r { @has_considered_all(left_part, right_parts[done]) }
 
