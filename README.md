@@ -83,7 +83,7 @@ A decision can have any number of evaluations. SHOW and COVERAGE search them eac
 
 **Saving**
 - An upload is accepted only if its build then has that expression, with the same conditions. That a good one is accepted is only tested.
-- A run is never refused for what it holds or what's already saved, though a full or failed disk, or a lack of memory, can stop it.
+- A run is never refused for what it holds or what's already saved, though a full or failed disk, or a lack of memory, can stop it. That the store has room in one change for the largest run is only tested.
 - Saving a failed run leaves the evidence as it was. Saving a passed run adds its reports to its own build, and nothing else.
 - No command changes or removes anything that's saved, and each piece of evidence is saved along with a passing run of its own build.
 - Looking up a decision's evidence gives all of that build's, oldest first, and no other's.

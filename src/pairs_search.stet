@@ -37,7 +37,8 @@ spec fn Search.improves_on(self, earlier: Search) -> Bool {
   }
 }
 
-// Considers each pair that has one half in each group. A group is a list of positions.
+// Considers each pair that has one half in each group. A group is a list of positions: `left` of
+// evaluations whose outcome was true, and `right` of those whose outcome was false.
 fn Search.compare_groups(edit self, left: [Size], right: [Size]) {
   proved require every i in left { i < @evaluations.size and @evaluations[i].outcome }
   proved require every j in right { j < @evaluations.size and not @evaluations[j].outcome }
