@@ -72,7 +72,7 @@ A request is one line of printable ASCII words, and the reply is `OK …` or `ER
 
 **Limits.** A line has 8,192 bytes, and the name of a build, a decision or a test 128. An expression has 64 conditions, which appear 256 times in all, each inside at most 1,024 `(` and `!` together. A build has 100,000 decisions. A run has 100,000 different reports, and any number of repeats.
 
-A decision can have any number of evaluations. SHOW and COVERAGE search them each time, which takes about 0.1 s for 65,000 different ones, and 2 to 7 s for a million. NOTES.md has the worst case.
+A decision can have any number of evaluations. SHOW and COVERAGE search them each time, which takes about 0.1 s for 65,000 different ones, and 2 to 7 s for a million. If an expression repeats many names and skips them in unrelated ways, the search can still compare most pairs: one that was built for that took 6 s with 65,000 evaluations, and 80 s with 260,000.
 
 **Memory.** A query needs 100 to 200 bytes for each evaluation of its largest decision, and an open run up to 20 MB. If the server hasn't that much to spare, it resets that connection.
 
