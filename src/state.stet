@@ -30,12 +30,17 @@ pub data Run {
 
 type EvidenceKey = (Name, Name, Evaluation)
 
+data Repeat {}  // Its key says everything.
+
 pub type State {
   // Each decision's source, by build and name. A parsed tree can be too deep for the store.
   decisions: store.Table<(Name, Name), Text> = store.Table(),
   runs: store.Table<(Name, RunNumber), Run> = store.Table(),
   // The first passing run that reported each evaluation, by build and decision.
   evidence: store.Table<(Name, Name, Evaluation), RunNumber> = store.Table(),
+  // Each later passing run that reported it. These are kept apart so that reruns don't slow a
+  // query. Runs that were saved before this table existed aren't in it.
+  repeats: store.Table<(Name, Name, Evaluation, RunNumber), Repeat> = store.Table(),
 }
 
 pub State is store.Tables
@@ -49,18 +54,29 @@ pub State is saved_state.Stored {
     only_adds = after.decisions.all_old_rows(before.decisions, _ => false)
       and after.runs.all_old_rows(before.runs, _ => false)
       and after.evidence.all_old_rows(before.evidence, _ => false)
+      and after.repeats.all_old_rows(before.repeats, _ => false)
     kept_only_adds = tx.keeps_rule("nothing that's saved is changed or removed", only_adds)
     proved require kept_only_adds
 
     has_passed = after.evidence.all_changes(before.evidence, ((build, _, _), _, row) => {
-      row is some(number)
-        and after.runs.get((build, number))?.verdict == :passed
-        and not before.runs.has((build, number))
+      row is some(number) and is_new_passing_run(before, after, build, number)
     })
 
     kept_has_passed =
       tx.keeps_rule("evidence is saved with a passing run of its own build", has_passed)
     proved require kept_has_passed
+
+    is_repeat = after.repeats.all_changes(
+      before.repeats,
+      ((build, name, reported, number), _, _) => {
+        after.evidence.has((build, name, reported))
+          and is_new_passing_run(before, after, build, number)
+      },
+    )
+
+    kept_is_repeat =
+      tx.keeps_rule("a repeat is of evidence, and is saved with a passing run", is_repeat)
+    proved require kept_is_repeat
 
     // A run's reports were checked against earlier States, and no proof follows it from those to
     // this one. So they're checked again here.
@@ -70,6 +86,10 @@ pub State is saved_state.Stored {
       proved require after.follows(before)
     }
   }
+}
+
+fn is_new_passing_run(before: State, after: State, build: Name, number: RunNumber) -> Bool {
+  after.runs.get((build, number))?.verdict == :passed and not before.runs.has((build, number))
 }
 
 fn new_evidence_fits(before: State, after: State) -> Bool {
@@ -247,7 +267,11 @@ pub fn State.save_run(edit self, run: OpenRun, verdict: Verdict, ended: Moment) 
     }
 
     key = (run.build, report.decision, report.evaluation)
-    if not @evidence.has(key) { @evidence.insert(key, number) }
+    if @evidence.has(key) {
+      @repeats.insert((run.build, report.decision, report.evaluation, number), Repeat {})
+    } else {
+      @evidence.insert(key, number)
+    }
   }
 
   number

@@ -17,11 +17,40 @@ fn is_allowed(make_edit: fn(edit State)) -> Bool {
   tx.broken_rule is none
 }
 
+fn run_with(verdict: Verdict) -> Run {
+  Run { test: "t", rig: "bench", verdict, ended: Moment.epoch(), accepted: 1, rejected: 0 }
+}
+
 // Adds v1's third run, and a piece of evidence that cites it.
 fn State.add_third_run(edit self, verdict: Verdict, key: (Name, Name, Evaluation)) {
-  run = Run { test: "t", rig: "bench", verdict, ended: Moment.epoch(), accepted: 1, rejected: 0 }
-  @runs.put(("v1", 3), run)
+  @runs.put(("v1", 3), run_with(verdict))
   @evidence.put(key, 3)
+}
+
+// Adds v1's third run, and a repeat.
+fn State.add_repeat(edit self, verdict: Verdict, key: (Name, Name, Evaluation, RunNumber)) {
+  @runs.put(("v1", 3), run_with(verdict))
+  @repeats.put(key, Repeat {})
+}
+
+test "each passing run that reports an evaluation is remembered" {
+  var state = State {}
+  state.add_decision("v1", "d", Decision.parse("a"))
+  var run = OpenRun.begin(state, "v1", "t", "bench")
+  run.report(state, "d", "T", "T")
+  for verdict in [Verdict.failed, :passed, :passed, :failed, :passed] {
+    _ = state.save_run(run, verdict, Moment.epoch())
+  }
+
+  expect state.evidence.all().values() == [2]
+  expect state.repeats.all().map(row => row.key().3) == [3, 5]
+}
+
+test "a repeat has to be of evidence, and come from a new run that passed" {
+  expect is_allowed(state => state.add_repeat(:passed, ("v1", "d", was_true, 3)))
+  expect not is_allowed(state => state.add_repeat(:failed, ("v1", "d", was_true, 3)))
+  expect not is_allowed(state => state.add_repeat(:passed, ("v1", "d", was_true, 1)))
+  expect not is_allowed(state => state.add_repeat(:passed, ("v1", "d", was_false, 3)))
 }
 
 test "evidence can't come from a failed run, an earlier run, or another build's" {
