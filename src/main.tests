@@ -9,6 +9,7 @@ with scenarios
 const arguments = ["--listen", "127.0.0.1:8090", "--tokens", "tokens"]
 const tokens = """
   astrid 1 reviewer-0123456789abcdef
+  bo 1 bo-0123456789abcdef
   bench 2 rig-0123456789abcdef
   jenkins 3 ci-0123456789abcdef
   """
@@ -272,6 +273,107 @@ fn runs_without_times(request: Str) -> List<Text> {
   send("reviewer", request).lines().map(line => copy line.cut_text(" ended=").0)
 }
 
+// ## Withdrawing
+
+// The builds `fw` and `fw2` have the same two decisions, and `fw` has four runs.
+fn with_firmware(scenario: fn()) {
+  with_server(() => {
+    sign_in("bo")
+    for build in ["fw", "fw2"] {
+      upload_pace(build)
+      expect send("ci", "DECISION {build} safe a || a && b") == "OK a b"
+    }
+
+    expect run_test("rig", "fw", "brady", ["TF T", "F- F"], "passed") == "OK 1"
+    expect run_test("rig", "fw", "noise", ["TF T"], "failed") == "OK 2"
+    expect run_test("rig", "fw", "rest", ["TF T"], "passed") == "OK 3"
+    _ = send("rig", "BEGIN fw sense\nEVAL pace TT F\nEVAL safe T- T\nEVAL safe F- F")
+    expect send("rig", "END passed") == "OK 4"
+    scenario()
+  })
+}
+
+fn log_without_times(request: Str) -> List<Text> {
+  send("reviewer", request).lines().map(line => {
+    line.split(' ')
+      .map(word => if word.starts_with("at=") { "at=TIME" } else { copy word })
+      .join(" ")
+  })
+}
+
+test "a withdrawn run's evaluations stay only if a standing run reported them" {
+  with_firmware(() => {
+    expect send("reviewer", "COVERAGE fw") == "OK 3\nfw 3/4\npace 2/2\nsafe 1/2"
+    runs = send("reviewer", "RUNS fw")
+    expect send("reviewer", "WITHDRAW fw 1 loose probe") == "OK 1"
+    expect send("reviewer", "RUNS fw") == runs.replace("1 passed", "1 withdrawn")
+    expect send("reviewer", "COVERAGE fw") == "OK 3\nfw 2/4\npace 1/2\nsafe 1/2"
+    expect send("reviewer", "SHOW fw pace") == """
+      OK 3
+      due && !sensed
+      due uncovered F- F needed / TF T run=3 test=rest
+      sensed covered TF T run=3 test=rest / TT F run=4 test=sense
+      """
+  })
+}
+
+test "an evaluation that's reported again after a withdrawal is as old as its new run" {
+  with_firmware(() => {
+    expect send("reviewer", "WITHDRAW fw 3 loose probe\nWITHDRAW fw 1 loose probe") == "OK 1\nOK 2"
+    expect status_of("fw", "sensed") == "uncovered TF T needed / TT F run=4 test=sense"
+    expect run_test("rig", "fw", "again", ["TF T"], "passed") == "OK 5"
+    expect status_of("fw", "sensed") == "covered TT F run=4 test=sense / TF T run=5 test=again"
+  })
+}
+
+test "only a standing run can be withdrawn" {
+  with_firmware(() => {
+    expect send("reviewer", "WITHDRAW fw 1 loose probe") == "OK 1"
+    expect send("reviewer", "WITHDRAW fw 1 again") == "ERR conflict run 1 is already withdrawn"
+    expect send("reviewer", "WITHDRAW fw 2 noisy") == "ERR conflict run 2 failed"
+    expect send("reviewer", "WITHDRAW fw 9 typo") == "ERR missing fw has no run 9"
+    expect send("reviewer", "WITHDRAW fw2 1 typo") == "ERR missing fw2 has no run 1"
+    expect send("reviewer", "WITHDRAW nope 1 typo") == "ERR missing nope has no run 1"
+    expect log_without_times("LOG fw") == ["OK 1", "1 withdrew 1 by=astrid at=TIME loose probe"]
+  })
+}
+
+test "a reason is trimmed, and has 1 to 500 characters" {
+  with_firmware(() => {
+    longest = "a  \t" + "b".repeat(496)
+    expect send("bo", "WITHDRAW fw 3{each("", "  ", " {longest}c")}\nPING")
+      == "ERR syntax a reason has 1 to 500 characters"
+    expect send("reviewer", "WITHDRAW fw 3 \t {longest}  ") == "OK 1"
+    expect log_without_times("LOG fw") == ["OK 1", "1 withdrew 3 by=astrid at=TIME {longest}"]
+  })
+}
+
+test "each build has its own log, which anyone can read from where the last page ended" {
+  with_firmware(() => {
+    expect run_test("rig", "fw2", "t", ["TF T", "TT F"], "passed") == "OK 1"
+    expect send("reviewer", "WITHDRAW fw 1 loose probe") == "OK 1"
+    expect send("bo", "WITHDRAW fw 4 wrong image") == "OK 2"
+    expect send("rig", "LOG fw2") == "OK 0"
+    expect status_of("fw2", "sensed").starts_with("covered ")
+
+    expect send("bo", "WITHDRAW fw2 1 too") == "OK 1"
+    expect log_without_times("LOG fw 1") == ["OK 1", "2 withdrew 4 by=bo at=TIME wrong image"]
+    expect send("ci", "LOG fw 2\nLOG nope") == "OK 0\nERR missing there's no build nope"
+  })
+}
+
+test "an entry is listed with the time that it was made" {
+  with_firmware(() => {
+    scenarios.wait(1m)
+    sent = Clock.now()
+    expect send("reviewer", "WITHDRAW fw 1 why") == "OK 1"
+    confirmed = Clock.now()
+    listed = send("reviewer", "LOG fw").cut_text(" at=").1 else panic("LOG gave no time")
+    expect time.parse(listed.trim_suffix(" why")) is some(at)
+      and sent.ms() <= at.ms() <= confirmed.ms()
+  })
+}
+
 // ## Against a model
 
 // The firmware that's on the bench may not be the build that the rig names.
@@ -451,6 +553,14 @@ test "only an uploader adds decisions, and only a rig adds runs" {
 
     sign_in("reviewer-2")
     expect send("reviewer-2", "RUNS v1\nCOVERAGE v1") == "OK 0\nOK 2\nv1 0/2\npace 0/2"
+  })
+}
+
+test "only a reviewer adds to a log" {
+  with_firmware(() => {
+    request = "WITHDRAW fw 1 why"
+    expect send(each("rig", "ci"), request).starts_with("ERR denied")
+    expect send("reviewer", "LOG fw") == "OK 0"
   })
 }
 

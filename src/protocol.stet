@@ -1,12 +1,13 @@
 // The requests, and how each is written as a line.
 import ./rejection { Rejection }
-import ./state { Name, RunNumber, Verdict }
+import ./state { EntryNumber, Name, Reason, RunNumber, Verdict }
 
 pub type Request =
   | decision(build: Name, name: Name, source: Text)
   | begin(build: Name, test: Name)
   | report(decision: Name, values: Text, outcome: Text)
   | end(Verdict)
+  | withdraw(build: Name, run: RunNumber, reason: Reason)
   | query(Query)
   | ping
 
@@ -15,6 +16,7 @@ pub type Query =
   | runs(build: Name, after: RunNumber)
   | coverage(build: Name)
   | show(build: Name, decision: Name)
+  | log(build: Name, after: EntryNumber)
 
 // Returns the token from a connection's first line.
 pub fn parse_auth(line: [u8]) -> Text fails Rejection {
@@ -33,12 +35,19 @@ pub fn parse(line: [u8]) -> Request fails Rejection {
     ["EVAL", decision, values, outcome] => :report(parse_name(decision), values, outcome)
     ["END", "passed"] => :end(:passed)
     ["END", "failed"] => :end(:failed)
+    ["WITHDRAW", build, run, ..] => :withdraw(
+      parse_name(build),
+      parse_run_number(run),
+      parse_reason(text_after(text, words[..3])),
+    )
     ["BUILDS"] => :query(:builds(none))
     ["BUILDS", after] => :query(:builds(parse_name(after)))
     ["RUNS", build] => :query(:runs(parse_name(build), 0))
     ["RUNS", build, after] => :query(:runs(parse_name(build), parse_run_number(after)))
     ["COVERAGE", build] => :query(:coverage(parse_name(build)))
     ["SHOW", build, decision] => :query(:show(parse_name(build), parse_name(decision)))
+    ["LOG", build] => :query(:log(parse_name(build), 0))
+    ["LOG", build, after] => :query(:log(parse_name(build), parse_entry_number(after)))
     ["PING"] => :ping
     else => fail Rejection(:syntax, "unknown command, or the wrong arguments")
   }
@@ -62,4 +71,13 @@ fn parse_name(word: Str) -> Name {
 
 fn parse_run_number(word: Str) -> RunNumber {
   word.to_int() else fail Rejection(:syntax, "expected a run's number")
+}
+
+fn parse_entry_number(word: Str) -> EntryNumber {
+  word.to_int() else fail Rejection(:syntax, "expected an entry's number")
+}
+
+fn parse_reason(text: Str) -> Reason {
+  Reason.of(text)
+    else fail Rejection(:syntax, "a reason has 1 to {state.max_reason_size} characters")
 }

@@ -7,8 +7,8 @@ pub table Reason | closes_connection: Bool {
   denied         | true   // The client hasn't signed in, or its role doesn't allow the request.
   order          | true   // BEGIN came inside a run, or EVAL or END outside one.
   expression     | false  // The expression can't be parsed, or is too large.
-  conflict       | false  // The build already has a different decision of that name.
-  missing        | false  // There's no such build or decision.
+  conflict       | false  // It doesn't fit what the build already has.
+  missing        | false  // There's no such build, run or decision.
   values         | false  // A report has the wrong letters, or the wrong number of them.
   contradiction  | false  // The expression couldn't have produced the report.
   quota          | false  // It would go over one of the limits in README.md.

@@ -6,7 +6,7 @@ import ./findings { covered_count, examine, Finding }
 import ./open_run { Report }
 import ./protocol { Query }
 import ./rejection { Rejection }
-import ./state { Name, RunNumber, State }
+import ./state { EntryNumber, Name, RunNumber, State }
 
 const page_size = 1_000
 
@@ -16,6 +16,7 @@ pub fn answer(saved: State, query: Query) -> List<Text> fails Rejection {
     :runs(build, after) => runs(saved, build, after)
     :coverage(build) => coverage(saved, build)
     :show(build, name) => show(saved, build, name)
+    :log(build, after) => log(saved, build, after)
   }
 }
 
@@ -24,7 +25,18 @@ fn runs(saved: State, build: Name, after: RunNumber) -> List<Text> {
   saved.runs_after(build, after, page_size).map(((number, run)) => {
     counts = "accepted={run.accepted} rejected={run.rejected}"
     origin = "test={run.test} rig={run.rig}"
-    "{number} {run.verdict.name} {origin} {counts} ended={time.format(run.ended)}"
+    status = if saved.is_withdrawn(build, number) { "withdrawn" } else { run.verdict.name }
+    "{number} {status} {origin} {counts} ended={time.format(run.ended)}"
+  })
+}
+
+fn log(saved: State, build: Name, after: EntryNumber) -> List<Text> {
+  saved.check_build(build)
+  saved.entries_after(build, after, page_size).map(((number, entry)) => {
+    stamp = "by={entry.stamp.reviewer} at={time.format(entry.stamp.at)}"
+    match entry.action {
+      :withdrew(run, reason) => "{number} withdrew {run} {stamp} {reason}"
+    }
   })
 }
 

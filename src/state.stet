@@ -1,5 +1,5 @@
 // The stored data, and the rules that every change to it has to follow.
-part state_lemmas
+part state_lemmas, state_log
 
 import server/saved_state
 import server/store
@@ -28,7 +28,7 @@ pub data Run {
   rejected: Int,
 }
 
-type EvidenceKey = (Name, Name, Evaluation)
+pub type EvidenceKey = (Name, Name, Evaluation)
 
 data Repeat {}  // Its key says everything.
 
@@ -41,6 +41,9 @@ pub type State {
   // Each later passing run that reported it. These are kept apart so that reruns don't slow a
   // query. Runs that were saved before this table existed aren't in it.
   repeats: store.Table<(Name, Name, Evaluation, RunNumber), Repeat> = store.Table(),
+  log: store.Table<(Name, EntryNumber), Entry> = store.Table(),
+  // The entry that withdrew a run. That run's reports are kept, and are passed over when read.
+  withdrawals: store.Table<(Name, RunNumber), EntryNumber> = store.Table(),
 }
 
 pub State is store.Tables
@@ -55,6 +58,8 @@ pub State is saved_state.Stored {
       and after.runs.all_old_rows(before.runs, _ => false)
       and after.evidence.all_old_rows(before.evidence, _ => false)
       and after.repeats.all_old_rows(before.repeats, _ => false)
+      and after.log.all_old_rows(before.log, _ => false)
+      and after.withdrawals.all_old_rows(before.withdrawals, _ => false)
     kept_only_adds = tx.keeps_rule("nothing that's saved is changed or removed", only_adds)
     proved require kept_only_adds
 
@@ -287,40 +292,55 @@ spec fn State.adds_evidence_to(self, earlier: State, build: Name, number: RunNum
 
 // ## Evidence
 
+// The run passed, and is on record as having reported the evaluation.
+pub spec fn State.has_reported(self, key: EvidenceKey, run: RunNumber) -> Bool {
+  @evidence.row(key) is some(first)
+    and (run == first or (run > first and @repeats.row((key.0, key.1, key.2, run)) is not none))
+}
+
+// The run reported the evaluation, and still stands.
+pub spec fn State.stands_by(self, key: EvidenceKey, run: RunNumber) -> Bool {
+  @has_reported(key, run) and @withdrawals.row((key.0, run)) is none
+}
+
+// It's the earliest standing run that reported the evaluation.
+pub spec fn State.cites(self, key: EvidenceKey, run: RunNumber) -> Bool {
+  @stands_by(key, run) and every other: RunNumber {
+    if @stands_by(key, other) { run <= other }
+  }
+}
+
 pub spec fn State.has_evidence(self, build: Name, report: Report) -> Bool {
-  @evidence.row((build, report.decision, report.evaluation)) is not none
+  any run: RunNumber { @stands_by((build, report.decision, report.evaluation), run) }
+}
+
+// Returns the run to cite for a row of `evidence`, unless all that reported it are withdrawn.
+fn State.standing_run(self, key: EvidenceKey, first: RunNumber) -> RunNumber? {
+  if not @is_withdrawn(key.0, first) { return first }
+
+  for row in @repeats.all().under(key) {
+    run = row.key().3
+    if not @is_withdrawn(key.0, run) { return run }
+  }
+
+  none
 }
 
 // Returns a decision's evidence, oldest first.
 pub fn State.evaluations(self, build: Name, name: Name) -> List<Evaluation> {
   claim every each: Evaluation {
-    result.has(each) == (@evidence.row((build, name, each)) is not none)
+    result.has(each) == @has_evidence(build, Report { decision: name, evaluation: each })
   }
 
   claim @is_oldest_first(build, name, result)
 
-  rows = @evidence.all().under((build, name)).to_list()
-  prove every row in rows {
-    row.0.0 == build and row.0.1 == name and @evidence.row((build, name, row.0.2)) == row.1
+  var cited = List<(RunNumber, Evaluation)>()
+  for row in @evidence.all().under((build, name)) {
+    key = row.key()
+    if @standing_run(key, row.value()) is some(run) { cited.push((run, key.2)) }
   }
 
-  prove every j in 0..rows.size {
-    every i in 0..j { rows[i].0.2 != rows[j].0.2 }
-  }
-
-  oldest_first = rows.sorted_by(((key, number)) => (number, key.2))
-  prove every row in oldest_first { @evidence.row((build, name, row.0.2)) == row.1 }
-  prove every j in 0..oldest_first.size {
-    every i in 0..j { oldest_first[i].0.2 != oldest_first[j].0.2 }
-  }
-
-  prove every j in 0..oldest_first.size {
-    every i in 0..j {
-      @is_older(build, name, oldest_first[i].0.2, oldest_first[j].0.2)
-    }
-  }
-
-  oldest_first.map(((key, _)) => key.2)
+  cited.sorted().map(((_, reported)) => reported)
 }
 
 pub spec fn State.is_oldest_first(self, build: Name, name: Name, listed: [Evaluation]) -> Bool {
@@ -331,9 +351,13 @@ pub spec fn State.is_oldest_first(self, build: Name, name: Name, listed: [Evalua
 
 // Those that came with the same run are in their own order.
 pub spec fn State.is_older(self, build: Name, name: Name, a: Evaluation, b: Evaluation) -> Bool {
-  @evidence.row((build, name, a)) is some(first)
-    and @evidence.row((build, name, b)) is some(second)
-    and (first < second or (first == second and a < b))
+  every first: RunNumber {
+    every second: RunNumber {
+      if @cites((build, name, a), first) and @cites((build, name, b), second) {
+        first < second or (first == second and a < b)
+      }
+    }
+  }
 }
 
 pub fn State.first_run_with(
@@ -343,9 +367,10 @@ pub fn State.first_run_with(
   reported: Evaluation,
 ) -> (RunNumber, Run)? {
   claim if result is some((first, run)) {
-    @evidence.row((build, name, reported)) == first and @runs.row((build, first)) == run
+    @cites((build, name, reported), first) and @runs.row((build, first)) == run
   }
 
-  number = try @evidence.get((build, name, reported))
+  key = (build, name, reported)
+  number = try @standing_run(key, try @evidence.get(key))
   (number, @runs.get((build, number)) else panic("evidence is saved along with its run"))
 }

@@ -11,7 +11,7 @@ import ./open_run { OpenRun }
 import ./protocol { Query, Request }
 import ./rejection { Rejection }
 import ./review
-import ./state { database }
+import ./state { database, Stamp }
 
 const max_line_size = 8_192
 const sign_in_timeout = 1m
@@ -45,7 +45,7 @@ fn serve_requests(edit connection: listener.Connection, take session: Session) {
     var is_write = false
     reply = {
       request = protocol.parse(line)
-      is_write = request is :decision(..) | :end(_)
+      is_write = request is :decision(..) | :end(_) | :withdraw(..)
       session.respond(request)
     } catch e {
       match e {
@@ -95,10 +95,19 @@ fn Session.respond(edit self, request: Request) -> Text {
         database.change(rules.no_caller(), (state, tx) => state.save_run(run, verdict, tx.now))
       "OK {number}"
     }
+    :withdraw(build, run, reason) => {
+      number = database.change(rules.no_caller(), (state, tx) => {
+        state.withdraw(build, run, reason, @stamp(tx.now))
+      })
+
+      "OK {number}"
+    }
     :query(query) => answer(query)
     :ping => "OK"
   }
 }
+
+fn Session.stamp(self, at: Moment) -> Stamp { Stamp { reviewer: @client.name, at } }
 
 // The search for pairs can take seconds, so other connections are served while it runs.
 fn answer(query: Query) -> Text {
