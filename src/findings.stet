@@ -5,13 +5,17 @@ import ./expression { Expression }
 import ./pairs { find_pairs, is_right, Pair, supports }
 import ./suggest { decides, suggest, Suggestion }
 
-pub type Finding = covered(Evaluation, Evaluation) | uncovered(Suggestion)
+pub type Finding = covered(Evaluation, Evaluation) | justified | uncovered(Suggestion)
 
-// Returns a finding for each condition.
-pub fn examine(decision: Decision, evidence: [Evaluation]) -> List<Finding> {
+// Returns a finding for each condition. A justification only counts if there's no pair.
+pub fn examine(
+  decision: Decision,
+  evidence: [Evaluation],
+  justified: [Condition],
+) -> List<Finding> {
   claim result.size == decision.conditions.size
   claim every condition, finding in result {
-    finding.is_true_of(decision.expression, evidence, condition)
+    finding.is_true_of(decision.expression, evidence, justified, condition)
   }
 
   // Later suggestions build on earlier ones too, so that fewer new tests are needed in all.
@@ -28,7 +32,7 @@ pub fn examine(decision: Decision, evidence: [Evaluation]) -> List<Finding> {
     invariant findings.size == condition
     invariant known == evidence + suggested_in(findings)
     invariant every earlier, finding in findings {
-      finding.is_true_of(decision.expression, evidence, earlier)
+      finding.is_true_of(decision.expression, evidence, justified, earlier)
     }
 
     invariant every earlier, finding in findings {
@@ -40,6 +44,7 @@ pub fn examine(decision: Decision, evidence: [Evaluation]) -> List<Finding> {
 
     finding: Finding = match found[condition] {
       some(pair) => :covered(evidence[pair.earlier], evidence[pair.later])
+      none if justified.has(condition) => :justified
       none => :uncovered(suggest(decision.expression, condition, known))
     }
 
@@ -50,21 +55,40 @@ pub fn examine(decision: Decision, evidence: [Evaluation]) -> List<Finding> {
   findings
 }
 
-pub fn covered_count(evidence: [Evaluation]) -> Size {
-  claim result == range_list(0, max_conditions).count(condition => covers(evidence, condition))
+// How many conditions there are, and how many of those `examine` would find covered or justified.
+pub data Tally { conditions: Int = 0, covered: Int = 0, justified: Int = 0 }
+
+pub fn Tally.of(decision: Decision, evidence: [Evaluation], justified: [Condition]) -> Tally {
+  claim result.conditions == decision.conditions.size
+  claim result.covered
+    == range_list(0, decision.conditions.size).count(condition => covers(evidence, condition))
+  claim result.justified == range_list(0, decision.conditions.size)
+    .count(condition => not covers(evidence, condition) and justified.has(condition))
 
   found = find_pairs(evidence)
-  prove every condition in 0..max_conditions {
-    (found[condition] is not none) == covers(evidence, condition)
+  var tally = Tally { conditions: decision.conditions.size }
+  for condition in 0..decision.conditions.size {
+    if found[condition] is not none {
+      tally.covered += 1
+    } else if justified.has(condition) {
+      tally.justified += 1
+    }
   }
 
-  found.count(pair => pair is not none)
+  tally
+}
+
+pub fn Tally.add(edit self, other: Tally) {
+  @conditions += other.conditions
+  @covered += other.covered
+  @justified += other.justified
 }
 
 pub spec fn Finding.is_true_of(
   self,
   root: Expression,
   evidence: [Evaluation],
+  justified: [Condition],
   chosen: Condition,
 ) -> Bool {
   match self {
@@ -73,12 +97,15 @@ pub spec fn Finding.is_true_of(
         and a == evidence[pair.earlier]
         and b == evidence[pair.later]
     }
-    :uncovered(suggestion) => not covers(evidence, chosen) and match suggestion {
-      :pair(a, b) =>
-        supports(a, b, chosen) and root.produces(a.were_true, a) and root.produces(b.were_true, b)
-      :impossible => every inputs: Conditions { not decides(root, chosen, inputs) }
-      :gave_up => true
-    }
+    :justified => not covers(evidence, chosen) and justified.has(chosen)
+    :uncovered(suggestion) => not covers(evidence, chosen)
+      and not justified.has(chosen)
+      and match suggestion {
+        :pair(a, b) =>
+          supports(a, b, chosen) and root.produces(a.were_true, a) and root.produces(b.were_true, b)
+        :impossible => every inputs: Conditions { not decides(root, chosen, inputs) }
+        :gave_up => true
+      }
   }
 }
 

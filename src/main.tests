@@ -374,6 +374,78 @@ test "an entry is listed with the time that it was made" {
   })
 }
 
+// ## Justifying
+
+// Withdraws `fw`'s first run, and justifies the two conditions that are then uncovered.
+fn justify_firmware() {
+  expect send("reviewer", "WITHDRAW fw 1 loose probe") == "OK 1"
+  expect send("reviewer", "JUSTIFY fw safe b dead code") == "OK 2"
+  expect send("reviewer", "JUSTIFY fw pace due timer always due") == "OK 3"
+  expect send("bo", "JUSTIFY fw safe b defensive, see CR-17") == "OK 4"
+}
+
+const justified_coverage = "OK 3\nfw 2/4 justified=2\npace 1/2 justified=1\nsafe 1/2 justified=1"
+
+test "a justified condition shows its latest reason, and is counted apart, in its own build" {
+  with_firmware(() => {
+    justify_firmware()
+    expect send("reviewer", "SHOW fw safe").ends_with("\nb justified by=bo defensive, see CR-17")
+    expect send("reviewer", "COVERAGE fw") == justified_coverage
+    expect send("reviewer", "COVERAGE fw2") == "OK 3\nfw2 0/4\npace 0/2\nsafe 0/2"
+  })
+}
+
+test "only an uncovered condition can be justified" {
+  with_firmware(() => {
+    expect send("reviewer", "JUSTIFY fw pace sensed no need") == "ERR conflict sensed is covered"
+    expect send("reviewer", "JUSTIFY fw pace b typo") == "ERR missing pace has no condition b"
+    expect send("reviewer", "JUSTIFY fw d b typo") == "ERR missing fw has no decision d"
+    expect send("reviewer", "JUSTIFY nope safe b typo") == "ERR missing nope has no decision safe"
+    expect send("bo", "JUSTIFY fw safe b {each("", "x".repeat(501))}").starts_with("ERR syntax")
+    expect send("reviewer", "LOG fw") == "OK 0"
+  })
+}
+
+test "a condition can be justified however long its name is" {
+  with_server(() => {
+    long = "c".repeat(8000)
+    _ = send("ci", "DECISION v1 pace {long}")
+    expect send("reviewer", "JUSTIFY v1 pace {long} why") == "OK 1"
+    expect status_of("v1", long) == "justified by=astrid why"
+  })
+}
+
+test "a pair wins over a justification, until a withdrawal uncovers the condition" {
+  with_firmware(() => {
+    justify_firmware()
+    expect run_test("rig", "fw", "idle", ["F- F"], "passed") == "OK 5"
+    expect status_of("fw", "due") == "covered TF T run=3 test=rest / F- F run=5 test=idle"
+    expect send("reviewer", "COVERAGE fw")
+      == "OK 3\nfw 3/4 justified=1\npace 2/2\nsafe 1/2 justified=1"
+
+    expect send("bo", "WITHDRAW fw 5 wrong image") == "OK 5"
+    expect status_of("fw", "due") == "justified by=astrid timer always due"
+    expect send("reviewer", "COVERAGE fw") == justified_coverage
+  })
+}
+
+test "a justification is refused if a run that's still being saved covers its condition" {
+  with_firmware(() => {
+    // The run's reports are repeats in `fw`, and new in `fw2`.
+    build = each("fw", "fw2")
+    expect send("reviewer", "WITHDRAW fw 1 loose probe") == "OK 1"
+    _ = send("rig", "BEGIN {build} idle\nEVAL pace F- F\nEVAL pace TF T")
+    send_to_slow_disk("rig", "END passed")
+    expect send("reviewer", "JUSTIFY {build} pace due why") == "ERR conflict due is covered"
+  })
+}
+
+// Returns while the request's change is on its way to the disk, so queries don't see it yet.
+fn send_to_slow_disk(connection: Str, request: Str) {
+  scenarios.set_disk_fault(:slow(2s))
+  expect write_bytes(connection, "{request}\n", 200ms).bytes().is_empty()
+}
+
 // ## Against a model
 
 // The firmware that's on the bench may not be the build that the rig names.
@@ -558,7 +630,7 @@ test "only an uploader adds decisions, and only a rig adds runs" {
 
 test "only a reviewer adds to a log" {
   with_firmware(() => {
-    request = "WITHDRAW fw 1 why"
+    request = each("WITHDRAW fw 1 why", "JUSTIFY fw safe b why")
     expect send(each("rig", "ci"), request).starts_with("ERR denied")
     expect send("reviewer", "LOG fw") == "OK 0"
   })

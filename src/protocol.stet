@@ -8,6 +8,7 @@ pub type Request =
   | report(decision: Name, values: Text, outcome: Text)
   | end(Verdict)
   | withdraw(build: Name, run: RunNumber, reason: Reason)
+  | justify(build: Name, decision: Name, condition: Text, reason: Reason)
   | query(Query)
   | ping
 
@@ -39,6 +40,12 @@ pub fn parse(line: [u8]) -> Request fails Rejection {
       parse_name(build),
       parse_run_number(run),
       parse_reason(text_after(text, words[..3])),
+    )
+    ["JUSTIFY", build, decision, condition, ..] => :justify(
+      parse_name(build),
+      parse_name(decision),
+      condition,
+      parse_reason(text_after(text, words[..4])),
     )
     ["BUILDS"] => :query(:builds(none))
     ["BUILDS", after] => :query(:builds(parse_name(after)))

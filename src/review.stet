@@ -1,8 +1,8 @@
 // What reviewers read. Each answer is a list of lines, made from the State at one moment.
 import time
 import ./decision { Decision }
-import ./evaluation { Evaluation }
-import ./findings { covered_count, examine, Finding }
+import ./evaluation { Condition, Evaluation }
+import ./findings { examine, Finding, Tally }
 import ./open_run { Report }
 import ./protocol { Query }
 import ./rejection { Rejection }
@@ -36,6 +36,8 @@ fn log(saved: State, build: Name, after: EntryNumber) -> List<Text> {
     stamp = "by={entry.stamp.reviewer} at={time.format(entry.stamp.at)}"
     match entry.action {
       :withdrew(run, reason) => "{number} withdrew {run} {stamp} {reason}"
+      :justified(name, condition, reason) =>
+        "{number} justified {name} {condition} {stamp} {reason}"
     }
   })
 }
@@ -43,17 +45,21 @@ fn log(saved: State, build: Name, after: EntryNumber) -> List<Text> {
 // The first line is the total for the build.
 fn coverage(saved: State, build: Name) -> List<Text> {
   saved.check_build(build)
-  var lines = List<Text>(), total_covered = 0, total_conditions = 0
+  var lines = List<Text>(), total = Tally {}
   for name in saved.decision_names(build) {
-    conditions = saved.decision(build, name).conditions.size
-    covered = covered_count(saved.evaluations(build, name))
-    lines.push("{name} {covered}/{conditions}")
-    total_covered += covered
-    total_conditions += conditions
+    tally = saved.tally(build, name)
+    lines.push(tally_line(name, tally))
+    total.add(tally)
   }
 
-  lines.insert(0, "{build} {total_covered}/{total_conditions}")
+  lines.insert(0, tally_line(build, total))
   lines
+}
+
+fn tally_line(name: Name, tally: Tally) -> Text {
+  var line = "{name} {tally.covered}/{tally.conditions}"
+  if tally.justified != 0 { line.add(" justified={tally.justified}") }
+  line
 }
 
 // The first line is the expression, and then there's one for each condition.
@@ -61,19 +67,24 @@ fn show(saved: State, build: Name, name: Name) -> List<Text> {
   claim succeeds == (saved.uploaded(build, name) is not none)
   claim if saved.uploaded(build, name) is some(decision) {
     subject = Subject { saved, build, name, decision }
-    found = examine(decision, saved.evaluations(build, name))
+    found = examine(decision, saved.evaluations(build, name), saved.justified(build, name))
     succeeds
       and result.size == 1 + found.size
       and result[0] == decision.source
       and every condition, finding in found {
-        result[1 + condition] == "{decision.conditions[condition]} {subject.status(finding)}"
+        result[1 + condition]
+          == "{decision.conditions[condition]} {subject.status(condition, finding)}"
       }
   }
 
   shown = Subject { saved, build, name, decision: saved.decision(build, name) }
   var lines: List<Text> = [shown.decision.source]
-  for condition, finding in examine(shown.decision, saved.evaluations(build, name)) {
-    lines.push("{shown.decision.conditions[condition]} {shown.status(finding)}")
+  for condition, finding in examine(
+    shown.decision,
+    saved.evaluations(build, name),
+    saved.justified(build, name),
+  ) {
+    lines.push("{shown.decision.conditions[condition]} {shown.status(condition, finding)}")
   }
 
   lines
@@ -82,7 +93,7 @@ fn show(saved: State, build: Name, name: Name) -> List<Text> {
 // The decision that's being shown.
 type Subject { saved: read State, build: Name, name: Name, decision: Decision }
 
-fn Subject.status(self, finding: Finding) -> Text {
+fn Subject.status(self, condition: Condition, finding: Finding) -> Text {
   claim result.starts_with("covered ") == (finding is :covered(..))
   claim (result == "uncovered impossible") == (finding is :uncovered(:impossible))
   claim if finding is :covered(a, b) | :uncovered(:pair(a, b)) {
@@ -91,6 +102,11 @@ fn Subject.status(self, finding: Finding) -> Text {
 
   match finding {
     :covered(first, second) => "covered {@pair(first, second)}"
+    :justified => {
+      (reviewer, reason) = @saved.justification(@build, @name, condition)
+        else panic("a justified condition has a justification")
+      "justified by={reviewer} {reason}"
+    }
     :uncovered(:pair(first, second)) => "uncovered {@pair(first, second)}"
     :uncovered(:impossible) => "uncovered impossible"
     :uncovered(:gave_up) => "uncovered unsolved"
@@ -123,9 +139,14 @@ pub proof fn pair_never_changes(
   decision: Decision,
 ) {
   require earlier.follows(State()), later.follows(earlier)
-  claim every condition, finding in examine(decision, earlier.evaluations(build, name)) {
+  claim every condition, finding in examine(
+    decision,
+    earlier.evaluations(build, name),
+    earlier.justified(build, name),
+  ) {
     if finding is :covered(..) {
-      examine(decision, later.evaluations(build, name))[condition] == finding
+      examine(decision, later.evaluations(build, name), later.justified(build, name))[condition]
+        == finding
     }
   }
 
@@ -142,14 +163,19 @@ pub proof fn suggestion_covers(
   decision: Decision,
 ) {
   require earlier.uploaded(build, name) == decision
-  claim every condition, finding in examine(decision, earlier.evaluations(build, name)) {
+  claim every condition, finding in examine(
+    decision,
+    earlier.evaluations(build, name),
+    earlier.justified(build, name),
+  ) {
     if finding is :uncovered(:pair(a, b)) {
       first = Report { decision: name, evaluation: a }
       second = Report { decision: name, evaluation: b }
       earlier.could_produce(build, first)
         and earlier.could_produce(build, second)
         and if later.has_evidence(build, first) and later.has_evidence(build, second) {
-          examine(decision, later.evaluations(build, name))[condition] is :covered(..)
+          examine(decision, later.evaluations(build, name), later.justified(build, name))[condition]
+            is :covered(..)
         }
     }
   }

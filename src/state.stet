@@ -4,7 +4,9 @@ part state_lemmas, state_log
 import server/saved_state
 import server/store
 import ./decision { Decision }
-import ./evaluation { Conditions, Evaluation }
+import ./evaluation { Condition, Conditions, Evaluation }
+import ./findings { Tally }
+import ./pairs { find_pairs }
 import ./open_run { OpenRun, Report }
 import ./rejection { Rejection }
 
@@ -44,6 +46,8 @@ pub type State {
   log: store.Table<(Name, EntryNumber), Entry> = store.Table(),
   // The entry that withdrew a run. That run's reports are kept, and are passed over when read.
   withdrawals: store.Table<(Name, RunNumber), EntryNumber> = store.Table(),
+  // The latest entry that justified a condition, by build and decision.
+  justifications: store.Table<(Name, Name, Condition), EntryNumber> = store.Table(),
 }
 
 pub State is store.Tables
@@ -358,6 +362,10 @@ pub spec fn State.is_older(self, build: Name, name: Name, a: Evaluation, b: Eval
       }
     }
   }
+}
+
+pub fn State.tally(self, build: Name, name: Name) -> Tally fails Rejection {
+  Tally.of(@decision(build, name), @evaluations(build, name), @justified(build, name))
 }
 
 pub fn State.first_run_with(

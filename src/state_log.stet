@@ -8,7 +8,9 @@ pub type Reason = Text where 1 <= it.size <= max_reason_size
 // Each build's log entries are numbered from 1.
 pub type EntryNumber = Int
 
-pub type Action = | withdrew(run: RunNumber, reason: Reason)
+pub type Action =
+  | withdrew(run: RunNumber, reason: Reason)
+  | justified(decision: Name, condition: Text, reason: Reason)
 
 // Which reviewer made an entry, and when.
 pub data Stamp { reviewer: Text, at: Moment }
@@ -50,4 +52,50 @@ pub fn State.withdraw(
   number = @add_entry(build, :withdrew(run, reason), stamp)
   @withdrawals.insert((build, run), number)
   number
+}
+
+// ## Justifying
+
+// A condition that had no pair when its decision had this many reports.
+pub type Uncovered { build: Name, name: Name, condition: Condition, label: Text, reports: Int }
+
+// The search can take seconds, so it's done before the change, where it holds up no rig.
+pub fn State.check_uncovered(self, build: Name, name: Name, label: Str) -> Uncovered
+    fails Rejection {
+  condition = @decision(build, name).conditions.find_where(known => known == label)
+    else fail Rejection(:missing, "{name} has no condition {label}")
+  if find_pairs(@evaluations(build, name))[condition] is not none {
+    fail Rejection(:conflict, "{label} is covered")
+  }
+
+  Uncovered { build, name, condition, label, reports: @report_count(build, name) }
+}
+
+fn State.report_count(self, build: Name, name: Name) -> Int {
+  @evidence.count_under((build, name)) + @repeats.count_under((build, name))
+}
+
+pub fn State.justify(edit self, checked: Uncovered, reason: Reason, stamp: Stamp) -> EntryNumber
+    fails Rejection {
+  Uncovered { build, name, condition, label, reports } = checked
+
+  // Only a new report can have covered it since. Even a repeat can, if it follows a withdrawal.
+  if @report_count(build, name) != reports { _ = @check_uncovered(build, name, label) }
+
+  number = @add_entry(build, :justified(name, label, reason), stamp)
+  @justifications.put((build, name, condition), number)
+  number
+}
+
+// Returns the conditions that have a justification, whether or not they've been covered since.
+pub fn State.justified(self, build: Name, name: Name) -> List<Condition> {
+  @justifications.keys_in(:under((build, name))).map(key => key.2)
+}
+
+// Returns who last justified a condition, and why.
+pub fn State.justification(self, build: Name, name: Name, condition: Condition) -> (Text, Reason)? {
+  number = try @justifications.get((build, name, condition))
+  some(Entry { action: :justified(_, _, reason), stamp }) =
+    @log.get((build, number)) else panic("a justification is saved along with its entry")
+  (stamp.reviewer, reason)
 }

@@ -11,7 +11,7 @@ import ./open_run { OpenRun }
 import ./protocol { Query, Request }
 import ./rejection { Rejection }
 import ./review
-import ./state { database, Stamp }
+import ./state { database, Stamp, State }
 
 const max_line_size = 8_192
 const sign_in_timeout = 1m
@@ -45,7 +45,7 @@ fn serve_requests(edit connection: listener.Connection, take session: Session) {
     var is_write = false
     reply = {
       request = protocol.parse(line)
-      is_write = request is :decision(..) | :end(_) | :withdraw(..)
+      is_write = request is :decision(..) | :end(_) | :withdraw(..) | :justify(..)
       session.respond(request)
     } catch e {
       match e {
@@ -102,6 +102,14 @@ fn Session.respond(edit self, request: Request) -> Text {
 
       "OK {number}"
     }
+    :justify(build, name, condition, reason) => {
+      checked = search(saved => saved.check_uncovered(build, name, condition))
+      number = database.change(rules.no_caller(), (state, tx) => {
+        state.justify(checked, reason, @stamp(tx.now))
+      })
+
+      "OK {number}"
+    }
     :query(query) => answer(query)
     :ping => "OK"
   }
@@ -110,10 +118,13 @@ fn Session.respond(edit self, request: Request) -> Text {
 fn Session.stamp(self, at: Moment) -> Stamp { Stamp { reviewer: @client.name, at } }
 
 // The search for pairs can take seconds, so other connections are served while it runs.
-fn answer(query: Query) -> Text {
+fn search<T: Copy + Owned>(look: pure fn(State) -> T fails Rejection) -> T {
   saved = database.state()
-  lines = cores.compute(() => review.answer(saved, query))
-    else fail Rejection(:down, "the query was canceled")
+  cores.compute(() => look(saved)) else fail Rejection(:down, "the query was canceled")
+}
+
+fn answer(query: Query) -> Text {
+  lines = search(saved => review.answer(saved, query))
   var reply = "OK {lines.size}"
   for line in lines { reply.add("\n{line}") }
   reply
