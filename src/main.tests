@@ -218,6 +218,7 @@ test "a condition whose search gave up isn't called impossible" {
     parity = List.filled_by(13, i => "c{i}").join("^")
     _ = send("ci", "DECISION v1 pace a && (key && key || ({parity}) && !({parity}))")
     expect status_of("v1", "a") == "uncovered unsolved"
+    expect send("reviewer", "GAPS v1").lines()[1] == "pace a uncovered unsolved"
 
     skipped = "-".repeat(13)
     expect run_test("rig", "v1", "t", ["F-{skipped} F", "TT{skipped} T"], "passed") == "OK 1"
@@ -444,6 +445,24 @@ test "a justification is refused if a run that's still being saved covers its co
 fn send_to_slow_disk(connection: Str, request: Str) {
   scenarios.set_disk_fault(:slow(2s))
   expect write_bytes(connection, "{request}\n", 200ms).bytes().is_empty()
+}
+
+// ## Gaps
+
+test "gaps are the conditions that are neither covered nor justified" {
+  with_firmware(() => {
+    expect send("reviewer", "WITHDRAW fw 1 loose probe") == "OK 1"
+    expect send("rig", each("GAPS fw", "GAPS fw pac")) == """
+      OK 2
+      pace due uncovered F- F needed / TF T run=3 test=rest
+      safe b uncovered impossible
+      """
+    expect send("ci", "GAPS fw pace") == "OK 1\nsafe b uncovered impossible"
+    expect send("ci", "GAPS fw safe\nGAPS nope") == "OK 0\nERR missing there's no build nope"
+
+    _ = send("reviewer", "JUSTIFY fw safe b dead code\nJUSTIFY fw pace due timer always due")
+    expect send("reviewer", "GAPS fw") == "OK 0"
+  })
 }
 
 // ## Against a model

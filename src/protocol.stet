@@ -17,6 +17,7 @@ pub type Query =
   | runs(build: Name, after: RunNumber)
   | coverage(build: Name)
   | show(build: Name, decision: Name)
+  | gaps(build: Name, after: Name?)
   | log(build: Name, after: EntryNumber)
 
 // Returns the token from a connection's first line.
@@ -53,6 +54,8 @@ pub fn parse(line: [u8]) -> Request fails Rejection {
     ["RUNS", build, after] => :query(:runs(parse_name(build), parse_run_number(after)))
     ["COVERAGE", build] => :query(:coverage(parse_name(build)))
     ["SHOW", build, decision] => :query(:show(parse_name(build), parse_name(decision)))
+    ["GAPS", build] => :query(:gaps(parse_name(build), none))
+    ["GAPS", build, after] => :query(:gaps(parse_name(build), parse_name(after)))
     ["LOG", build] => :query(:log(parse_name(build), 0))
     ["LOG", build, after] => :query(:log(parse_name(build), parse_entry_number(after)))
     ["PING"] => :ping

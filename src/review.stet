@@ -16,6 +16,7 @@ pub fn answer(saved: State, query: Query) -> List<Text> fails Rejection {
     :runs(build, after) => runs(saved, build, after)
     :coverage(build) => coverage(saved, build)
     :show(build, name) => show(saved, build, name)
+    :gaps(build, after) => gaps(saved, build, after)
     :log(build, after) => log(saved, build, after)
   }
 }
@@ -79,12 +80,31 @@ fn show(saved: State, build: Name, name: Name) -> List<Text> {
 
   shown = Subject { saved, build, name, decision: saved.decision(build, name) }
   var lines: List<Text> = [shown.decision.source]
-  for condition, finding in examine(
-    shown.decision,
-    saved.evaluations(build, name),
-    saved.justified(build, name),
-  ) {
-    lines.push("{shown.decision.conditions[condition]} {shown.status(condition, finding)}")
+  for condition, finding in shown.findings() { lines.push(shown.line(condition, finding)) }
+  lines
+}
+
+// A page has all the gaps of the decisions that it reaches, so the next can begin after a name.
+fn gaps(saved: State, build: Name, after: Name?) -> List<Text> {
+  saved.check_build(build)
+  var lines = List<Text>(), decisions_listed = 0
+  for name in saved.decision_names(build) {
+    if after is some(last) and name <= last { continue }
+    found = gaps_in(Subject { saved, build, name, decision: saved.decision(build, name) })
+    if not found.is_empty() { decisions_listed += 1 }
+    lines.append(found)
+    if decisions_listed == page_size { break }
+  }
+
+  lines
+}
+
+fn gaps_in(subject: Subject) -> List<Text> {
+  var lines = List<Text>()
+  for condition, finding in subject.findings() {
+    if finding is :uncovered(_) {
+      lines.push("{subject.name} {subject.line(condition, finding)}")
+    }
   }
 
   lines
@@ -92,6 +112,14 @@ fn show(saved: State, build: Name, name: Name) -> List<Text> {
 
 // The decision that's being shown.
 type Subject { saved: read State, build: Name, name: Name, decision: Decision }
+
+fn Subject.findings(self) -> List<Finding> {
+  examine(@decision, @saved.evaluations(@build, @name), @saved.justified(@build, @name))
+}
+
+fn Subject.line(self, condition: Condition, finding: Finding) -> Text {
+  "{@decision.conditions[condition]} {@status(condition, finding)}"
+}
 
 fn Subject.status(self, condition: Condition, finding: Finding) -> Text {
   claim result.starts_with("covered ") == (finding is :covered(..))

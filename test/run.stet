@@ -23,6 +23,7 @@ fn main() {
   suggestions_for_busy_decisions(port)
   suggestions_beside_other_evidence(port)
   largest_run(port)
+  pages_of_gaps(port)
 
   if exec.stop(server, :term, 10s) is not :exited(0) { panic("the server didn't stop cleanly") }
 }
@@ -143,6 +144,20 @@ fn largest_run(port: net.Port) {
   check(edit rig, parity_report(names[0], 999), "OK")
   check(edit rig, "END passed", "OK 1")
   check_listing(edit ci, "COVERAGE {build}", 101, "{build} 1000/6400")
+}
+
+// Of 1,003 decisions, the first has no gaps and so takes no room on a page. The others have 64
+// each, with names that nearly fill a line.
+fn pages_of_gaps(port: net.Port) {
+  var ci = sign_in(port, "ci"), rig = sign_in(port, "rig")
+  names = List.filled_by(1003, i => i.zero_pad(128))
+  widest = List.filled_by(64, i => "c{i.zero_pad(120)}").join("&")
+  check(edit ci, "DECISION wide {names[0]} a", "OK a")
+  for name in names[1..] { check(edit ci, "DECISION wide {name} {widest}", "OK c0") }
+  send_all(edit rig, ["BEGIN wide t", "EVAL {names[0]} T T", "EVAL {names[0]} F F", "END passed"])
+
+  check_listing(edit ci, "GAPS wide", 64_000, "{names[1]} c0")
+  check_listing(edit ci, "GAPS wide {names[1000]}", 128, "{names[1001]} c0")
 }
 
 fn chain(count: Size, operator: Str) -> Text { List.filled_by(count, i => "c{i}").join(operator) }
