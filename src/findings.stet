@@ -78,6 +78,8 @@ pub fn Tally.of(decision: Decision, evidence: [Evaluation], justified: [Conditio
   tally
 }
 
+pub fn Tally.gaps(self) -> Int { @conditions - @covered - @justified }
+
 pub fn Tally.add(edit self, other: Tally) {
   @conditions += other.conditions
   @covered += other.covered

@@ -36,6 +36,10 @@ fn sign_in(connection: Str) {
 
 fn cut_power_and_restart() {
   power_loss()
+  restart()
+}
+
+fn restart() {
   start([])
   for connection in ["reviewer", "ci"] {
     close(connection)
@@ -465,6 +469,116 @@ test "gaps are the conditions that are neither covered nor justified" {
   })
 }
 
+// ## Signing
+
+// Everything that can be read about `fw`.
+fn firmware_listings() -> List<Text> {
+  ["COVERAGE fw", "SHOW fw pace", "SHOW fw safe", "GAPS fw", "RUNS fw", "LOG fw"].map(
+    request => send("ci", request)
+  )
+}
+
+test "a build with gaps isn't signed" {
+  with_firmware(() => {
+    expect send("reviewer", "WITHDRAW fw 1 loose probe") == "OK 1"
+    expect send("reviewer", "SIGN fw\nSIGN fw2") == "ERR gaps 2\nERR gaps 4"
+    expect send("reviewer", "SIGN nope") == "ERR missing there's no build nope"
+
+    // A condition that's both justified and covered doesn't make up for another.
+    expect send("reviewer", "JUSTIFY fw pace due why") == "OK 2"
+    expect run_test("rig", "fw", "idle", ["F- F"], "passed") == "OK 5"
+    expect send("reviewer", "SIGN fw\nSIGN fw2") == "ERR gaps 1\nERR gaps 4"
+  })
+}
+
+test "a signed build refuses every change, even the END of a run that was open" {
+  with_firmware(() => {
+    justify_firmware()
+    expect send("rig", "BEGIN fw late\nEVAL pace F- F") == "OK\nOK"
+    expect send("reviewer", "SIGN fw") == "OK 5"
+    listings = firmware_listings()
+    expect listings[0] == justified_coverage.replace("justified=2", "justified=2 signed")
+
+    for (who, request) in [
+      ("rig", each("END passed", "END failed")),
+      ("rig", "BEGIN fw late"),
+      ("ci", "DECISION fw extra x"),
+      ("ci", "DECISION fw pace due && !sensed"),
+      ("ci", "DECISION fw pace other"),
+      ("reviewer", "WITHDRAW fw 3 late"),
+      ("reviewer", "WITHDRAW fw 9 late"),
+      ("reviewer", "WITHDRAW fw 2 late"),
+      ("reviewer", "JUSTIFY fw safe b late"),
+      ("reviewer", "JUSTIFY fw safe a late"),
+      ("reviewer", "JUSTIFY fw typo b late"),
+      ("reviewer", "SIGN fw"),
+    ] {
+      expect send(who, request) == "ERR signed fw has been signed"
+    }
+
+    expect run_test("rig", "fw2", "late", [], "passed") == "OK 1"
+    expect status_of("fw2", "due") == "uncovered F- F needed / TF T needed"
+    expect firmware_listings() == listings
+  })
+}
+
+test "a whole review survives a kill" {
+  with_firmware(() => {
+    justify_firmware()
+    expect run_test("rig", "fw", "idle", ["F- F"], "passed") == "OK 5"
+    expect send("bo", "WITHDRAW fw 5 wrong image") == "OK 5"
+    expect send("reviewer", "SIGN fw") == "OK 6"
+    listings = firmware_listings()
+
+    scenarios.kill()
+    restart()
+    expect firmware_listings() == listings
+    sign_in("rig-2")
+    expect send("rig-2", "BEGIN fw late\nLOG fw2") == "ERR signed fw has been signed\nOK 0"
+    entries: List<Text> = [
+      "1 withdrew 1 by=astrid at=TIME loose probe",
+      "2 justified safe b by=astrid at=TIME dead code",
+      "3 justified pace due by=astrid at=TIME timer always due",
+      "4 justified safe b by=bo at=TIME defensive, see CR-17",
+      "5 withdrew 5 by=bo at=TIME wrong image",
+      "6 signed by=astrid at=TIME",
+    ]
+    expect log_without_times("LOG fw") == ["OK 6"] + entries
+    expect log_without_times("LOG fw 4") == ["OK 2"] + entries[4..]
+  })
+}
+
+test "a build isn't signed over a change that's still being saved, unless it's to another build" {
+  with_firmware(() => {
+    justify_firmware()
+    conflict = "ERR conflict fw changed while it was being checked"
+    (who, request, reply) = each(
+      ("bo", "WITHDRAW fw 3 why", conflict),
+      ("ci", "DECISION fw extra x", conflict),
+      ("bo", "SIGN fw", "ERR signed fw has been signed"),
+      ("ci", "DECISION fw2 extra x", "OK 5"),
+      ("bo", "JUSTIFY fw2 safe b why", "OK 5"),
+    )
+    send_to_slow_disk(who, request)
+    expect send("reviewer", "SIGN fw") == reply
+  })
+}
+
+test "a signature that's still being saved already refuses changes" {
+  with_firmware(() => {
+    justify_firmware()
+    expect send("rig", "BEGIN fw late") == "OK"
+    (who, request) = each(
+      ("bo", "WITHDRAW fw 3 why"),
+      ("bo", "JUSTIFY fw safe b why"),
+      ("ci", "DECISION fw extra x"),
+      ("rig", "END passed"),
+    )
+    send_to_slow_disk("reviewer", "SIGN fw")
+    expect send(who, request) == "ERR signed fw has been signed"
+  })
+}
+
 // ## Against a model
 
 // The firmware that's on the bench may not be the build that the rig names.
@@ -592,13 +706,14 @@ test "a repeated upload isn't confirmed before the first is on disk" {
   })
 }
 
-test "a saved run or decision is confirmed without waiting for the next one" {
+test "a saved run, decision or entry is confirmed without waiting for the next one" {
   with_server(() => {
     upload_pace("v1")
     scenarios.set_disk_fault(:slow(2s))
     (who, lines, first_replies) = each(
       ("rig", "BEGIN v1 a\nEND passed\nBEGIN v1 b\nEND passed", "OK\nOK 1"),
       ("ci", "DECISION v1 d a\nDECISION v1 e b", "OK a"),
+      ("reviewer", "JUSTIFY v1 pace due why\nJUSTIFY v1 pace sensed why", "OK 1"),
     )
     expect send(who, lines) == first_replies
   })
@@ -649,7 +764,7 @@ test "only an uploader adds decisions, and only a rig adds runs" {
 
 test "only a reviewer adds to a log" {
   with_firmware(() => {
-    request = each("WITHDRAW fw 1 why", "JUSTIFY fw safe b why")
+    request = each("WITHDRAW fw 1 why", "JUSTIFY fw safe b why", "SIGN fw")
     expect send(each("rig", "ci"), request).starts_with("ERR denied")
     expect send("reviewer", "LOG fw") == "OK 0"
   })

@@ -18,6 +18,7 @@ pub type OpenRun {
 }
 
 pub fn OpenRun.begin(saved: State, build: Name, test: Name, rig: Str) -> OpenRun fails Rejection {
+  saved.check_unsigned(build)
   saved.check_build(build)
   OpenRun { build, test, rig }
 }

@@ -9,6 +9,7 @@ pub type Request =
   | end(Verdict)
   | withdraw(build: Name, run: RunNumber, reason: Reason)
   | justify(build: Name, decision: Name, condition: Text, reason: Reason)
+  | sign(build: Name)
   | query(Query)
   | ping
 
@@ -48,6 +49,7 @@ pub fn parse(line: [u8]) -> Request fails Rejection {
       condition,
       parse_reason(text_after(text, words[..4])),
     )
+    ["SIGN", build] => :sign(parse_name(build))
     ["BUILDS"] => :query(:builds(none))
     ["BUILDS", after] => :query(:builds(parse_name(after)))
     ["RUNS", build] => :query(:runs(parse_name(build), 0))

@@ -12,6 +12,8 @@ pub table Reason | closes_connection: Bool {
   values         | false  // A report has the wrong letters, or the wrong number of them.
   contradiction  | false  // The expression couldn't have produced the report.
   quota          | false  // It would go over one of the limits in README.md.
+  gaps           | false  // The build can't be signed yet. The detail is how many gaps it has.
+  signed         | false  // The build has been signed, so it can't change.
   down           | true   // The server is full or stopping, or its disk has failed.
 }
 

@@ -39,6 +39,7 @@ fn log(saved: State, build: Name, after: EntryNumber) -> List<Text> {
       :withdrew(run, reason) => "{number} withdrew {run} {stamp} {reason}"
       :justified(name, condition, reason) =>
         "{number} justified {name} {condition} {stamp} {reason}"
+      :signed => "{number} signed {stamp}"
     }
   })
 }
@@ -54,6 +55,7 @@ fn coverage(saved: State, build: Name) -> List<Text> {
   }
 
   lines.insert(0, tally_line(build, total))
+  if saved.is_signed(build) { lines[0].add(" signed") }
   lines
 }
 

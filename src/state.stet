@@ -48,6 +48,8 @@ pub type State {
   withdrawals: store.Table<(Name, RunNumber), EntryNumber> = store.Table(),
   // The latest entry that justified a condition, by build and decision.
   justifications: store.Table<(Name, Name, Condition), EntryNumber> = store.Table(),
+  // The entry that signed a build.
+  signatures: store.Table<Name, EntryNumber> = store.Table(),
 }
 
 pub State is store.Tables
@@ -64,6 +66,7 @@ pub State is saved_state.Stored {
       and after.repeats.all_old_rows(before.repeats, _ => false)
       and after.log.all_old_rows(before.log, _ => false)
       and after.withdrawals.all_old_rows(before.withdrawals, _ => false)
+      and after.signatures.all_old_rows(before.signatures, _ => false)
     kept_only_adds = tx.keeps_rule("nothing that's saved is changed or removed", only_adds)
     proved require kept_only_adds
 
@@ -87,6 +90,9 @@ pub State is saved_state.Stored {
       tx.keeps_rule("a repeat is of evidence, and is saved with a passing run", is_repeat)
     proved require kept_is_repeat
 
+    kept_signed = tx.keeps_rule("a signed build never changes", spares_signed_builds(before, after))
+    proved require kept_signed
+
     // A run's reports were checked against earlier States, and no proof follows it from those to
     // this one. So they're checked again here.
     tx.guard_rule("evidence fits its own build's expression", new_evidence_fits(before, after))
@@ -99,6 +105,22 @@ pub State is saved_state.Stored {
 
 fn is_new_passing_run(before: State, after: State, build: Name, number: RunNumber) -> Bool {
   after.runs.get((build, number))?.verdict == :passed and not before.runs.has((build, number))
+}
+
+fn spares_signed_builds(before: State, after: State) -> Bool {
+  after.decisions.all_changes(before.decisions, (key, _, _) => not before.is_signed(key.0))
+    and after.runs.all_changes(before.runs, (key, _, _) => not before.is_signed(key.0))
+    and after.evidence.all_changes(before.evidence, (key, _, _) => not before.is_signed(key.0))
+    and after.repeats.all_changes(before.repeats, (key, _, _) => not before.is_signed(key.0))
+    and after.log.all_changes(before.log, (key, _, _) => not before.is_signed(key.0))
+    and after.withdrawals.all_changes(
+      before.withdrawals,
+      (key, _, _) => not before.is_signed(key.0),
+    )
+    and after.justifications.all_changes(
+      before.justifications,
+      (key, _, _) => not before.is_signed(key.0),
+    )
 }
 
 fn new_evidence_fits(before: State, after: State) -> Bool {
@@ -194,6 +216,7 @@ pub fn State.add_decision(edit self, build: Name, name: Name, uploaded: Decision
         and kept.expression == uploaded.expression)
   }
 
+  @check_unsigned(build)
   if @decisions.get((build, name)) is some(source) {
     saved = parse_saved(source)
     if saved.conditions == uploaded.conditions and saved.expression == uploaded.expression {
@@ -225,13 +248,19 @@ pub fn State.runs_after(
   @runs.all().under(build).after((build, after)).limit(limit).map(row => (row.key().1, row.value()))
 }
 
-pub fn State.save_run(edit self, run: OpenRun, verdict: Verdict, ended: Moment) -> RunNumber {
-  // A run is never turned away, whatever is saved already, or a suggestion in it would be lost.
-  claim succeeds
+pub fn State.save_run(edit self, run: OpenRun, verdict: Verdict, ended: Moment) -> RunNumber
+    fails Rejection {
+  // Only a signature turns a run away, or a suggestion in it would be lost.
+  claim if (old self).is_signed(run.build) {
+    fails Rejection { reason: :signed, .. } and identical(self, old self)
+  } else {
+    succeeds
+  }
+
   claim if verdict is :failed { identical(@evidence, old @evidence) }
 
   // A run that passed adds all of its reports to its own build, and nothing else to any build.
-  claim if verdict is :passed {
+  claim if succeeds and verdict is :passed {
     every build: Name {
       every report: Report {
         @has_evidence(build, report)
@@ -243,16 +272,19 @@ pub fn State.save_run(edit self, run: OpenRun, verdict: Verdict, ended: Moment) 
 
   // It's saved under a new number, which its new evidence cites, and all else is left alone.
   claim identical(@decisions, old @decisions)
-  claim result == (old self).run_count(run.build) + 1
-    and (old @runs).row((run.build, result)) is none
-    and @runs.row((run.build, result)) is some(row)
-    and row.verdict == verdict
-    and row.test == run.test
-    and @runs.differs_only_at(old @runs, (run.build, result))
-    and @run_count(run.build) == result
-    and every build: Name { @run_count(build) >= (old self).run_count(build) }
-    and @adds_evidence_to(old self, run.build, result)
+  claim if succeeds {
+    result == (old self).run_count(run.build) + 1
+      and (old @runs).row((run.build, result)) is none
+      and @runs.row((run.build, result)) is some(row)
+      and row.verdict == verdict
+      and row.test == run.test
+      and @runs.differs_only_at(old @runs, (run.build, result))
+      and @run_count(run.build) == result
+      and every build: Name { @run_count(build) >= (old self).run_count(build) }
+      and @adds_evidence_to(old self, run.build, result)
+  }
 
+  @check_unsigned(run.build)
   number = @runs.count_under(run.build) + 1
   @runs.insert((run.build, number), Run {
     test: run.test,

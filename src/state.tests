@@ -2,14 +2,18 @@
 
 const was_true = Evaluation { evaluated: 1, were_true: 1, outcome: true }
 const was_false = Evaluation { evaluated: 1, were_true: 0, outcome: false }
+const stamp = Stamp { reviewer: "astrid", at: Moment.epoch() }
 
-// Returns whether the rules allow this edit, after v1's first run has passed and its second failed.
+// Returns whether the rules allow this edit, after v1's first run has passed and its second failed,
+// and v3 has been signed.
 fn is_allowed(make_edit: fn(edit State)) -> Bool {
   var before = State {}
-  for build in ["v1", "v2"] { before.add_decision(build, "d", Decision.parse("a")) }
+  for build in ["v1", "v2", "v3"] { before.add_decision(build, "d", Decision.parse("a")) }
   var run = OpenRun.begin(before, "v1", "t", "bench")
   run.report(before, "d", "T", "T")
   for verdict in Verdict.all { _ = before.save_run(run, verdict, Moment.epoch()) }
+  _ = before.justify(before.check_uncovered("v3", "d", "a"), "why", stamp)
+  _ = before.sign(before.check_gap_free("v3"), stamp)
 
   var after = copy before, tx = saved_state.fake_tx("", Moment.epoch())
   make_edit(edit after)
@@ -75,6 +79,18 @@ test "nothing that's saved can be changed or removed" {
   expect not is_allowed(state => state.decisions.put(("v1", "d"), "!a"))
   expect not is_allowed(state => state.runs.remove(("v1", 2)))
   expect not is_allowed(state => state.evidence.remove(("v1", "d", was_true)))
+  expect not is_allowed(state => state.log.remove(("v3", 1)))
+  expect not is_allowed(state => state.signatures.remove("v3"))
+}
+
+test "nothing can be added to a signed build" {
+  (build, is_open) = each(("v2", true), ("v3", false))
+  expect is_allowed(state => state.decisions.put((build, "e"), "a")) == is_open
+  expect is_allowed(state => state.runs.put((build, 1), run_with(:failed))) == is_open
+  expect is_allowed(state => {
+    number = state.add_entry(build, :justified("d", "a", "again"), stamp)
+    state.justifications.put((build, "d", 0), number)
+  }) == is_open
 }
 
 test "a full build refuses a new decision, but not a repeat or another build's" {

@@ -11,6 +11,7 @@ pub type EntryNumber = Int
 pub type Action =
   | withdrew(run: RunNumber, reason: Reason)
   | justified(decision: Name, condition: Text, reason: Reason)
+  | signed
 
 // Which reviewer made an entry, and when.
 pub data Stamp { reviewer: Text, at: Moment }
@@ -45,6 +46,7 @@ pub fn State.withdraw(
   reason: Reason,
   stamp: Stamp,
 ) -> EntryNumber fails Rejection {
+  @check_unsigned(build)
   saved = @runs.get((build, run)) else fail Rejection(:missing, "{build} has no run {run}")
   if saved.verdict is :failed { fail Rejection(:conflict, "run {run} failed") }
   if @is_withdrawn(build, run) { fail Rejection(:conflict, "run {run} is already withdrawn") }
@@ -62,6 +64,7 @@ pub type Uncovered { build: Name, name: Name, condition: Condition, label: Text,
 // The search can take seconds, so it's done before the change, where it holds up no rig.
 pub fn State.check_uncovered(self, build: Name, name: Name, label: Str) -> Uncovered
     fails Rejection {
+  @check_unsigned(build)
   condition = @decision(build, name).conditions.find_where(known => known == label)
     else fail Rejection(:missing, "{name} has no condition {label}")
   if find_pairs(@evaluations(build, name))[condition] is not none {
@@ -78,6 +81,7 @@ fn State.report_count(self, build: Name, name: Name) -> Int {
 pub fn State.justify(edit self, checked: Uncovered, reason: Reason, stamp: Stamp) -> EntryNumber
     fails Rejection {
   Uncovered { build, name, condition, label, reports } = checked
+  @check_unsigned(build)
 
   // Only a new report can have covered it since. Even a repeat can, if it follows a withdrawal.
   if @report_count(build, name) != reports { _ = @check_uncovered(build, name, label) }
@@ -98,4 +102,43 @@ pub fn State.justification(self, build: Name, name: Name, condition: Condition) 
   some(Entry { action: :justified(_, _, reason), stamp }) =
     @log.get((build, number)) else panic("a justification is saved along with its entry")
   (stamp.reviewer, reason)
+}
+
+// ## Signing
+
+pub fn State.is_signed(self, build: Name) -> Bool { @signatures.has(build) }
+
+pub fn State.check_unsigned(self, build: Name) fails Rejection {
+  if @is_signed(build) { fail Rejection(:signed, "{build} has been signed") }
+}
+
+// A build that had no gaps at this revision.
+pub type GapFree { build: Name, revision: Int }
+
+// This searches the whole build, so it too is done before the change.
+pub fn State.check_gap_free(self, build: Name) -> GapFree fails Rejection {
+  @check_unsigned(build)
+  @check_build(build)
+  var gaps = 0
+  for name in @decision_names(build) { gaps += @tally(build, name).gaps() }
+  if gaps != 0 { fail Rejection(:gaps, "{gaps}") }
+
+  GapFree { build, revision: @revision(build) }
+}
+
+// Every change to a build adds one of these rows.
+fn State.revision(self, build: Name) -> Int {
+  @decisions.count_under(build) + @runs.count_under(build) + @log.count_under(build)
+}
+
+pub fn State.sign(edit self, checked: GapFree, stamp: Stamp) -> EntryNumber fails Rejection {
+  GapFree { build, revision } = checked
+  @check_unsigned(build)
+  if @revision(build) != revision {
+    fail Rejection(:conflict, "{build} changed while it was being checked")
+  }
+
+  number = @add_entry(build, :signed, stamp)
+  @signatures.insert(build, number)
+  number
 }

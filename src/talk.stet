@@ -45,7 +45,7 @@ fn serve_requests(edit connection: listener.Connection, take session: Session) {
     var is_write = false
     reply = {
       request = protocol.parse(line)
-      is_write = request is :decision(..) | :end(_) | :withdraw(..) | :justify(..)
+      is_write = request is :decision(..) | :end(_) | :withdraw(..) | :justify(..) | :sign(_)
       session.respond(request)
     } catch e {
       match e {
@@ -108,6 +108,12 @@ fn Session.respond(edit self, request: Request) -> Text {
         state.justify(checked, reason, @stamp(tx.now))
       })
 
+      "OK {number}"
+    }
+    :sign(build) => {
+      checked = search(saved => saved.check_gap_free(build))
+      number =
+        database.change(rules.no_caller(), (state, tx) => state.sign(checked, @stamp(tx.now)))
       "OK {number}"
     }
     :query(query) => answer(query)
