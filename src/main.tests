@@ -582,62 +582,118 @@ test "a signature that's still being saved already refuses changes" {
 // ## Against a model
 
 // The firmware that's on the bench may not be the build that the rig names.
-data Bench { build: Build, firmware: Build, inputs: [Inputs; 2], has_passed: Bool }
+data Bench {
+  build: Build,
+  firmware: Build,
+  inputs: [Inputs; 2],
+  has_passed: Bool,
+  then: [Review?; 2],
+}
+
 type Benches = List<Bench> where it.size <= 12
 
-test "the server agrees with a plain model after each run" (benches: Benches) {
+// What a reviewer does to that build after the run. Each number picks one of the choices.
+type Review = withdraw(u8) | justify(u8) | sign
+
+const labels: List<Text> = ["a", "b", "c"]
+
+test "the server agrees with a plain model after each run and review" (benches: Benches) {
   with_server(() => {
     for build in Build.all { _ = send("ci", "DECISION {build.name} pace {build.source}") }
     var saved = Build.all.map(_ => model.Saved {}), pairs = Map<(Build, Text), Text>()
     for bench in benches {
       run_on_both(bench, edit saved[Int(bench.build)])
-      for build in Build.all { compare_reviews(build, saved[Int(build)], edit pairs) }
+      compare_builds(saved, edit pairs)
+      for review in bench.then.filter_map(chosen => chosen) {
+        review_on_both(bench.build, review, edit saved[Int(bench.build)], edit pairs)
+        compare_builds(saved, edit pairs)
+      }
     }
 
     cut_power_and_restart()
-    for build in Build.all { compare_reviews(build, saved[Int(build)], edit pairs) }
+    compare_builds(saved, edit pairs)
   })
 }
 
 fn run_on_both(bench: Bench, edit saved: model.Saved) {
-  saved.runs += 1
-  expect send("rig", "BEGIN {bench.build.name} t{saved.runs}") == "OK"
+  number = saved.runs.size + 1
+  expect send("rig", "BEGIN {bench.build.name} t{number}")
+    == if saved.is_signed { "ERR signed {bench.build.name} has been signed" } else { "OK" }
+  if saved.is_signed { return }
+
+  var reports = List<Text>()
   for inputs in bench.inputs {
     report = bench.firmware.report(inputs)
     fits = bench.build.can_report(report)
     expect send("rig", "EVAL pace {report}")
       .starts_with(if fits { "OK" } else { "ERR contradiction" })
-    if fits and bench.has_passed and not saved.evidence.has(report) {
-      saved.evidence[report] = saved.runs
-    }
+    if fits { reports.push(report) }
   }
 
-  expect send("rig", if bench.has_passed { "END passed" } else { "END failed" })
-    == "OK {saved.runs}"
+  expect send("rig", if bench.has_passed { "END passed" } else { "END failed" }) == "OK {number}"
+  saved.runs.push(model.Run { reports, has_passed: bench.has_passed })
 }
 
-// `pairs` remembers what SHOW first said of each condition once it was covered.
+fn review_on_both(
+  build: Build,
+  review: Review,
+  edit saved: model.Saved,
+  edit pairs: Map<(Build, Text), Text>,
+) {
+  (request, expected) = match review {
+    :withdraw(pick) => {
+      run = Int(pick) % (saved.runs.size + 1) + 1
+      pairs.retain((key, pair) => key.0 != build or not pair.contains(" run={run} "))
+      ("WITHDRAW {build.name} {run} why", saved.withdraw(run))
+    }
+    :justify(pick) => {
+      reason = "reason {saved.entries}"
+      ("JUSTIFY {build.name} pace {labels[pick % 3]} {reason}", saved.justify(pick % 3, reason))
+    }
+    :sign => ("SIGN {build.name}", saved.sign())
+  }
+
+  expect send("reviewer", request).starts_with(expected)
+}
+
+fn compare_builds(saved: [model.Saved], edit pairs: Map<(Build, Text), Text>) {
+  for build in Build.all { compare_reviews(build, saved[Int(build)], edit pairs) }
+}
+
+// `pairs` remembers what SHOW first said of each condition once it was covered, until a run that
+// it cites is withdrawn.
 fn compare_reviews(build: Build, saved: model.Saved, edit pairs: Map<(Build, Text), Text>) {
-  for condition, label in ["a", "b", "c"] {
+  var gaps = "OK {saved.count("uncovered")}"
+  for condition, label in labels {
     status = status_of(build.name, label)
-    (word, some(pair)) = status.cut(' ') else panic("{status} is just one word")
+    if pairs.get((build, label)) is some(first_shown) { expect status == first_shown }
+    (word, some(rest)) = status.cut(' ') else panic("{status} is just one word")
+    expect word == saved.status(condition)
+    if word == "justified" {
+      expect saved.reasons.get(condition) is some(reason) and rest == "by=astrid {reason}"
+      continue
+    }
+
     [first, second] =
-      pair.split_text(" / ").map(half => copy half[..5]) else panic("{status} has no pair")
-    expect word == if saved.is_covered(condition) { "covered" } else { "uncovered" }
-    expect pair == "{saved.cite(first)} / {saved.cite(second)}"
+      rest.split_text(" / ").map(half => copy half[..5]) else panic("{status} has no pair")
+    expect rest == "{saved.cite(first)} / {saved.cite(second)}"
     expect is_pair(first, second, condition)
       and build.can_report(first)
       and build.can_report(second)
     if word == "covered" {
-      expect saved.evidence.has(first) and saved.evidence.has(second)
-      first_shown = copy pairs.get_or_insert((build, label), status)
-      expect status == first_shown
+      expect saved.evidence().has(first) and saved.evidence().has(second)
+      pairs[(build, label)] = status
+    } else {
+      gaps.add("\npace {label} {status}")
     }
   }
 
-  covered = [0, 1, 2].count(condition => saved.is_covered(condition))
+  expect send("reviewer", "GAPS {build.name}") == gaps
+
+  var counts = "{saved.count("covered")}/3"
+  if saved.count("justified") > 0 { counts.add(" justified={saved.count("justified")}") }
   expect send("reviewer", "COVERAGE {build.name}")
-    == "OK 2\n{build.name} {covered}/3\npace {covered}/3"
+    == "OK 2\n{build.name} {counts}{if saved.is_signed { " signed" } else { "" }}\npace {counts}"
 }
 
 // ## Races and failures
@@ -679,6 +735,52 @@ test "whatever fails, a confirmed decision is kept" {
 
     second = send("ci", "DECISION v1 d c")
     expect second == "ERR conflict d is already a && b" or (second == "OK c" and reply != "OK a b")
+  })
+}
+
+test "whatever arrives with SIGN, a signed build has no gaps, and its log ends there" {
+  with_firmware(() => {
+    justify_firmware()
+    sign_in("reviewer-2")
+    expect send("rig", "BEGIN fw late\nEVAL pace F- F") == "OK\nOK"
+    requests = [
+      ("reviewer", "SIGN fw"),
+      ("reviewer-2", "JUSTIFY fw safe b again"),
+      ("bo", "WITHDRAW fw 4 why"),
+      ("ci", "DECISION fw extra x"),
+      ("rig", "END passed"),
+    ]
+    replies = simulate(only: [], () => tasks.map(requests, ((who, request)) => send(who, request)))
+
+    is_signed = replies[0].starts_with("OK")
+    log = log_without_times("LOG fw")
+    expect (send("ci", "GAPS fw") == "OK 0") == is_signed
+    expect (log.last() == "{log.size - 1} signed by=astrid at=TIME") == is_signed
+
+    // Each confirmed entry has its own number, and nothing that was refused is saved.
+    confirmed = replies[..3].filter(reply => reply.starts_with("OK")).sorted()
+    expect confirmed == List.filled_by(log.size - 5, i => "OK {5 + i}")
+    expect runs_without_times("RUNS fw")[0] == if replies[4] == "OK 5" { "OK 5" } else { "OK 4" }
+  })
+}
+
+test "whatever fails, an entry is saved with its effect or not at all, and a confirmed one is kept" {
+  with_firmware(() => {
+    justify_firmware()
+    (request, entry, effect) = each(
+      ("WITHDRAW fw 4 why", "5 withdrew 4 by=bo at=TIME why", "4 withdrawn"),
+      ("JUSTIFY fw safe b why", "5 justified safe b by=bo at=TIME why", "b justified by=bo why"),
+      ("SIGN fw", "5 signed by=bo at=TIME", "justified=2 signed"),
+    )
+    earlier = send("ci", "LOG fw").lines().map(line => copy line)
+    reply = simulate(() => send("bo", request))
+    cut_power_and_restart()
+
+    was_saved = firmware_listings().any(listing => listing.contains(effect))
+    expect was_saved or reply != "OK 5"
+    expect log_without_times("LOG fw 4").join("\n")
+      == if was_saved { "OK 1\n{entry}" } else { "OK 0" }
+    expect send("ci", "LOG fw").contains(earlier[1..].join("\n"))
   })
 }
 

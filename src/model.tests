@@ -32,17 +32,82 @@ pub fn is_pair(first: Str, second: Str, chosen: Size) -> Bool {
     )
 }
 
-// `evidence` has the number of the first passing run that sent each report.
-pub data Saved { runs: Int = 0, evidence: Map<Text, Int> = Map() }
+// `reports` has the accepted ones.
+pub data Run { reports: List<Text>, has_passed: Bool }
+
+// `reasons` has each condition's latest justification.
+pub data Saved {
+  runs: List<Run> = [],
+  reasons: Map<Size, Text> = Map(),
+  entries: Int = 0,
+  is_signed: Bool = false,
+}
+
+// The number of the first passing run that sent each report.
+pub fn Saved.evidence(self) -> Map<Text, Int> {
+  var first = Map<Text, Int>()
+  for at, run in @runs {
+    for report in run.reports {
+      if run.has_passed and not first.has(report) { first[report] = at + 1 }
+    }
+  }
+
+  first
+}
 
 pub fn Saved.is_covered(self, chosen: Size) -> Bool {
-  @evidence.any((first, _) => @evidence.any((second, _) => is_pair(first, second, chosen)))
+  reports = @evidence().keys()
+  reports.any(first => reports.any(second => is_pair(first, second, chosen)))
+}
+
+pub fn Saved.status(self, chosen: Size) -> Text {
+  if @is_covered(chosen) {
+    "covered"
+  } else if @reasons.has(chosen) {
+    "justified"
+  } else {
+    "uncovered"
+  }
+}
+
+pub fn Saved.count(self, status: Str) -> Int {
+  [0, 1, 2].count(chosen => @status(chosen) == status)
 }
 
 pub fn Saved.cite(self, report: Str) -> Text {
-  if @evidence.get(report) is some(run) {
+  if @evidence().get(report) is some(run) {
     "{report} run={run} test=t{run}"
   } else {
     "{report} needed"
   }
+}
+
+// Each of these returns how the server's reply should begin.
+
+// A withdrawn run is as if it had failed.
+pub fn Saved.withdraw(edit self, run: Int) -> Text {
+  if @is_signed { return "ERR signed" }
+  if not 1 <= run <= @runs.size { return "ERR missing" }
+  if not @runs[run - 1].has_passed { return "ERR conflict" }
+  @runs[run - 1].has_passed = false
+  @log()
+}
+
+pub fn Saved.justify(edit self, chosen: Size, reason: Str) -> Text {
+  if @is_signed { return "ERR signed" }
+  if @is_covered(chosen) { return "ERR conflict" }
+  @reasons[chosen] = reason
+  @log()
+}
+
+pub fn Saved.sign(edit self) -> Text {
+  if @is_signed { return "ERR signed" }
+  if @count("uncovered") > 0 { return "ERR gaps {@count("uncovered")}" }
+  @is_signed = true
+  @log()
+}
+
+fn Saved.log(edit self) -> Text {
+  @entries += 1
+  "OK {@entries}"
 }
