@@ -579,6 +579,40 @@ test "a signature that's still being saved already refuses changes" {
   })
 }
 
+// ## Older data
+
+// What the last version without WITHDRAW saved for `with_firmware`'s decisions and runs.
+const data_before_review = embed "before_review/"
+
+test "older data gives the same answers, and knows only each evaluation's first reporter" {
+  paths = data_before_review.map(((name, _)) => "data/{name}")
+  var files: List<(Str, [u8])> = [("tokens", tokens)]
+  for at, (_, contents) in data_before_review { files.push((paths[at], contents)) }
+  scenarios.run(main, settings: arguments, files: files, () => {
+    for connection in ["reviewer", "rig"] { sign_in(connection) }
+    expect send("reviewer", "COVERAGE fw\nSHOW fw pace\nRUNS fw\nLOG fw") == """
+      OK 3
+      fw 3/4
+      pace 2/2
+      safe 1/2
+      OK 3
+      due && !sensed
+      due covered F- F run=1 test=brady / TF T run=1 test=brady
+      sensed covered TF T run=1 test=brady / TT F run=4 test=sense
+      OK 4
+      1 passed test=brady rig=bench accepted=2 rejected=0 ended=2027-01-07T22:06:19.590Z
+      2 failed test=noise rig=bench accepted=1 rejected=0 ended=2027-01-07T22:06:19.590Z
+      3 passed test=rest rig=bench accepted=1 rejected=0 ended=2027-01-07T22:06:19.590Z
+      4 passed test=sense rig=bench accepted=3 rejected=0 ended=2027-01-07T22:06:19.590Z
+      OK 0
+      """
+    expect send("reviewer", "WITHDRAW fw 1 loose probe") == "OK 1"
+    expect send("reviewer", "COVERAGE fw") == "OK 3\nfw 1/4\npace 0/2\nsafe 1/2"
+    expect run_test("rig", "fw", "again", ["TF T"], "passed") == "OK 5"
+    expect send("reviewer", "COVERAGE fw") == "OK 3\nfw 2/4\npace 1/2\nsafe 1/2"
+  })
+}
+
 // ## Against a model
 
 // The firmware that's on the bench may not be the build that the rig names.
