@@ -7,11 +7,16 @@ import tasks
 import server/listener { Connection }
 
 const batch_size = 200  // lines that are sent before their replies are read
+const tokens = """
+  reviewer 1 reviewer-0123456789abcdef
+  rig 2 rig-0123456789abcdef
+  ci 3 ci-0123456789abcdef
+  """
 
 fn main() {
   program = Env.get("PROGRAM") else panic("PROGRAM isn't set")
   port = settings.port("PORT") else panic("PORT isn't set")
-  io.save("tokens", "rig 2 rig-0123456789abcdef\nci 3 ci-0123456789abcdef\n")
+  io.save("tokens", tokens)
   command = exec.any_program(program, ["--listen", "127.0.0.1:{port}", "--tokens", "tokens"])
   :started(server) = exec.start(command, exec.Start { output: :pipe, error: :inherit })
     else panic("the server didn't start")
@@ -24,6 +29,8 @@ fn main() {
   suggestions_beside_other_evidence(port)
   largest_run(port)
   pages_of_gaps(port)
+  nightly_reruns(port)
+  signing_a_busy_build(port)
 
   if exec.stop(server, :term, 10s) is not :exited(0) { panic("the server didn't stop cleanly") }
 }
@@ -144,6 +151,19 @@ fn largest_run(port: net.Port) {
   check(edit rig, parity_report(names[0], 999), "OK")
   check(edit rig, "END passed", "OK 1")
   check_listing(edit ci, "COVERAGE {build}", 101, "{build} 1000/6400")
+
+  // A rerun is saved in rows of another kind, and takes over when the first run is withdrawn.
+  check(edit rig, "BEGIN {build} again", "OK")
+  for name in names {
+    send_all(edit rig, List.filled_by(1000, inputs => parity_report(name, inputs)))
+  }
+
+  check(edit rig, "END passed", "OK 2")
+  var reviewer = sign_in(port, "reviewer")
+  for (run, covered) in [(1, 1000), (2, 0)] {
+    check(edit reviewer, "WITHDRAW {build} {run} loose probe", "OK {run}")
+    check_listing(edit ci, "COVERAGE {build}", 101, "{build} {covered}/6400")
+  }
 }
 
 // Of 1,003 decisions, the first has no gaps and so takes no room on a page. The others have 64
@@ -158,6 +178,46 @@ fn pages_of_gaps(port: net.Port) {
 
   check_listing(edit ci, "GAPS wide", 64_000, "{names[1]} c0")
   check_listing(edit ci, "GAPS wide {names[1000]}", 128, "{names[1001]} c0")
+}
+
+fn nightly_reruns(port: net.Port) {
+  var ci = sign_in(port, "ci"), rig = sign_in(port, "rig"), reviewer = sign_in(port, "reviewer")
+  send_all(edit ci, List.filled_by(1000, i => "DECISION nightly d{i} a"))
+  reports = List.filled_by(2000, i => "EVAL d{i / 2} {if i % 2 == 0 { "T T" } else { "F F" }}")
+  for _ in 0..500 {
+    send_all(edit rig, ["BEGIN nightly t"] + reports + ["END passed"])
+  }
+
+  // Each takes a few milliseconds, and would take over 100 if it read every repeat.
+  started = Clock.monotonic()
+  for _ in 0..50 {
+    check_listing(edit ci, "COVERAGE nightly", 1001, "nightly 1000/1000")
+  }
+
+  if Clock.monotonic() - started > 5s { panic("reruns have slowed COVERAGE") }
+
+  send_all(edit reviewer, List.filled_by(499, i => "WITHDRAW nightly {i + 1} faulty rig"))
+  check_listing(edit ci, "COVERAGE nightly", 1001, "nightly 1000/1000")
+  check(edit reviewer, "WITHDRAW nightly 500 faulty rig", "OK 500")
+  check(edit reviewer, "SIGN nightly", "ERR gaps 1000")
+
+  send_all(edit reviewer, List.filled_by(1000, i => "JUSTIFY nightly d{i} a unreachable"))
+  check(edit reviewer, "SIGN nightly", "OK 1501")
+  check_listing(edit ci, "LOG nightly", 1000, "1 withdrew 1 ")
+  check_listing(edit ci, "LOG nightly 1000", 501, "1001 justified d500 a ")
+}
+
+// SIGN has to search the 160,000 evaluations in `soak`, and a rig is answered many times meanwhile.
+fn signing_a_busy_build(port: net.Port) {
+  var rig = sign_in(port, "rig"), reviewer = sign_in(port, "reviewer")
+  send_all(edit reviewer, List.filled_by(17, i => "JUSTIFY soak busy c{i + 1} unreachable"))
+  check(edit rig, "BEGIN many t", "OK")
+
+  reviewer.connection.send("SIGN soak\n")
+  for _ in 0..10 { check(edit rig, "EVAL d {"T".repeat(64)} T", "OK") }
+  check(edit rig, "LOG soak 17", "OK 0")
+  check(edit rig, "END passed", "OK")
+  expect_line(edit reviewer, "OK 18")
 }
 
 fn chain(count: Size, operator: Str) -> Text { List.filled_by(count, i => "c{i}").join(operator) }
