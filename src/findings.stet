@@ -66,16 +66,17 @@ pub fn Tally.of(decision: Decision, evidence: [Evaluation], justified: [Conditio
     .count(condition => not covers(evidence, condition) and justified.has(condition))
 
   found = find_pairs(evidence)
-  var tally = Tally { conditions: decision.conditions.size }
-  for condition in 0..decision.conditions.size {
-    if found[condition] is not none {
-      tally.covered += 1
-    } else if justified.has(condition) {
-      tally.justified += 1
-    }
+  prove every condition in 0..max_conditions {
+    (found[condition] is not none) == covers(evidence, condition)
   }
 
-  tally
+  conditions = List.filled_by(decision.conditions.size, condition => condition)
+  prove conditions == range_list(0, decision.conditions.size)
+  Tally {
+    conditions: conditions.size,
+    covered: conditions.count(condition => found[condition] is not none),
+    justified: conditions.count(condition => found[condition] is none and justified.has(condition)),
+  }
 }
 
 pub fn Tally.gaps(self) -> Int { @conditions - @covered - @justified }

@@ -82,7 +82,10 @@ fn show(saved: State, build: Name, name: Name) -> List<Text> {
 
   shown = Subject { saved, build, name, decision: saved.decision(build, name) }
   var lines: List<Text> = [shown.decision.source]
-  for condition, finding in shown.findings() { lines.push(shown.line(condition, finding)) }
+  for condition, finding in examine_in(saved, build, name, shown.decision) {
+    lines.push(shown.line(condition, finding))
+  }
+
   lines
 }
 
@@ -92,7 +95,7 @@ fn gaps(saved: State, build: Name, after: Name?) -> List<Text> {
   var lines = List<Text>(), decisions_listed = 0
   for name in saved.decision_names(build) {
     if after is some(last) and name <= last { continue }
-    found = gaps_in(Subject { saved, build, name, decision: saved.decision(build, name) })
+    found = gaps_in(saved, build, name)
     if not found.is_empty() { decisions_listed += 1 }
     lines.append(found)
     if decisions_listed == page_size { break }
@@ -101,23 +104,22 @@ fn gaps(saved: State, build: Name, after: Name?) -> List<Text> {
   lines
 }
 
-fn gaps_in(subject: Subject) -> List<Text> {
+fn gaps_in(saved: State, build: Name, name: Name) -> List<Text> {
+  shown = Subject { saved, build, name, decision: saved.decision(build, name) }
   var lines = List<Text>()
-  for condition, finding in subject.findings() {
-    if finding is :uncovered(_) {
-      lines.push("{subject.name} {subject.line(condition, finding)}")
-    }
+  for condition, finding in examine_in(saved, build, name, shown.decision) {
+    if finding is :uncovered(_) { lines.push("{name} {shown.line(condition, finding)}") }
   }
 
   lines
 }
 
+fn examine_in(saved: State, build: Name, name: Name, decision: Decision) -> List<Finding> {
+  examine(decision, saved.evaluations(build, name), saved.justified(build, name))
+}
+
 // The decision that's being shown.
 type Subject { saved: read State, build: Name, name: Name, decision: Decision }
-
-fn Subject.findings(self) -> List<Finding> {
-  examine(@decision, @saved.evaluations(@build, @name), @saved.justified(@build, @name))
-}
 
 fn Subject.line(self, condition: Condition, finding: Finding) -> Text {
   "{@decision.conditions[condition]} {@status(condition, finding)}"
@@ -160,27 +162,34 @@ fn Subject.cite(self, cited: Evaluation) -> Text {
   "{values} run={number} test={run.test}"
 }
 
-// Once a condition is covered, SHOW gives the same pair for it, whatever is saved later.
+// Once a condition is covered, SHOW gives the same pair for it, whatever is saved later, until a
+// run that it cites is withdrawn.
 pub proof fn pair_never_changes(
   earlier: State,
   later: State,
   build: Name,
   name: Name,
   decision: Decision,
+  condition: Condition,
 ) {
-  require earlier.follows(State()), later.follows(earlier)
-  claim every condition, finding in examine(
-    decision,
-    earlier.evaluations(build, name),
-    earlier.justified(build, name),
-  ) {
-    if finding is :covered(..) {
-      examine(decision, later.evaluations(build, name), later.justified(build, name))[condition]
-        == finding
-    }
+  require earlier.is_valid(), later.is_valid(), later.follows(earlier)
+
+  spec was = earlier.evaluations(build, name)
+  spec now = later.evaluations(build, name)
+  claim if examine(decision, was, earlier.justified(build, name)).get(condition)
+        is some(:covered(a, b))
+      and later.upholds(earlier, (build, name, a))
+      and later.upholds(earlier, (build, name, b)) {
+    examine(decision, now, later.justified(build, name))[condition] == :covered(a, b)
   }
 
-  state.evaluations_only_grow(earlier, later, build, name)
+  prove every at, kept in was {
+    if later.upholds(earlier, (build, name, kept)) { state.keeps_place(was, now, at) }
+  } by {
+    state.evaluation_keeps_place(earlier, later, build, name, at)
+  }
+
+  state.first_pair_stays(was, now, condition)
 }
 
 // The build could produce what SHOW suggests, and once both halves are evidence, SHOW says
@@ -193,19 +202,14 @@ pub proof fn suggestion_covers(
   decision: Decision,
 ) {
   require earlier.uploaded(build, name) == decision
-  claim every condition, finding in examine(
-    decision,
-    earlier.evaluations(build, name),
-    earlier.justified(build, name),
-  ) {
+  claim every condition, finding in examine_in(earlier, build, name, decision) {
     if finding is :uncovered(:pair(a, b)) {
       first = Report { decision: name, evaluation: a }
       second = Report { decision: name, evaluation: b }
       earlier.could_produce(build, first)
         and earlier.could_produce(build, second)
         and if later.has_evidence(build, first) and later.has_evidence(build, second) {
-          examine(decision, later.evaluations(build, name), later.justified(build, name))[condition]
-            is :covered(..)
+          examine_in(later, build, name, decision)[condition] is :covered(..)
         }
     }
   }

@@ -5,8 +5,8 @@ import server/saved_state
 import server/store
 import ./decision { Decision }
 import ./evaluation { Condition, Conditions, Evaluation }
-import ./findings { Tally }
-import ./pairs { find_pairs }
+import ./findings { covers, Tally }
+import ./pairs { find_pairs, is_right, Pair, supports }
 import ./open_run { OpenRun, Report }
 import ./rejection { Rejection }
 
@@ -31,6 +31,8 @@ pub data Run {
 }
 
 pub type EvidenceKey = (Name, Name, Evaluation)
+
+type RepeatKey = (Name, Name, Evaluation, RunNumber)
 
 data Repeat {}  // Its key says everything.
 
@@ -99,6 +101,7 @@ pub State is saved_state.Stored {
 
     if not tx.skips_proof {
       proved require after.follows(before)
+      proved require if before.is_valid() { after.is_valid() }
     }
   }
 }
@@ -137,7 +140,8 @@ fn new_evidence_fits(before: State, after: State) -> Bool {
   })
 }
 
-// Nothing that `earlier` had is changed, and any new evidence is from a run that ended since.
+// Nothing that `earlier` had is changed, and any new report is from a run that ended since. A build
+// is just as it was if it had been signed, or if it has no new decision, run or entry.
 pub spec fn State.follows(self, earlier: State) -> Bool {
   (every key: (Name, Name) {
     if earlier.decisions.row(key) is some(row) { @decisions.row(key) == row }
@@ -148,15 +152,76 @@ pub spec fn State.follows(self, earlier: State) -> Bool {
     and every key: EvidenceKey {
       if earlier.evidence.row(key) is some(row) { @evidence.row(key) == row }
     }
+    and every key: RepeatKey {
+      if earlier.repeats.row(key) is some(row) { @repeats.row(key) == row }
+    }
+    and every key: (Name, EntryNumber) {
+      if earlier.log.row(key) is some(row) { @log.row(key) == row }
+    }
+    and every key: (Name, RunNumber) {
+      if earlier.withdrawals.row(key) is some(row) { @withdrawals.row(key) == row }
+    }
     and every build: Name { @run_count(build) >= earlier.run_count(build) }
     and every key: EvidenceKey {
       if @evidence.row(key) is some(number) and earlier.evidence.row(key) is none {
         earlier.run_count(key.0) < number <= @run_count(key.0)
       }
     }
+    and every key: RepeatKey {
+      if @repeats.row(key) is not none and earlier.repeats.row(key) is none {
+        earlier.run_count(key.0) < key.3
+      }
+    }
+    and every build: Name {
+      @change_count(build) >= earlier.change_count(build)
+        and if earlier.is_signed(build) or @change_count(build) == earlier.change_count(build) {
+          @agrees_on(build, earlier)
+        }
+    }
+}
+
+// Both have just the same rows for this build.
+pub spec fn State.agrees_on(self, build: Name, other: State) -> Bool {
+  @signatures.row(build) == other.signatures.row(build)
+    and every key: (Name, Name) {
+      key.0 != build or @decisions.row(key) == other.decisions.row(key)
+    }
+    and every key: (Name, RunNumber) { key.0 != build or @runs.row(key) == other.runs.row(key) }
+    and every key: EvidenceKey {
+      key.0 != build or @evidence.row(key) == other.evidence.row(key)
+    }
+    and every key: RepeatKey {
+      key.0 != build or @repeats.row(key) == other.repeats.row(key)
+    }
+    and every key: (Name, EntryNumber) { key.0 != build or @log.row(key) == other.log.row(key) }
+    and every key: (Name, RunNumber) {
+      key.0 != build or @withdrawals.row(key) == other.withdrawals.row(key)
+    }
+    and every key: (Name, Name, Condition) {
+      key.0 != build or @justifications.row(key) == other.justifications.row(key)
+    }
+}
+
+// No row is about a run that's still to come, and a repeat is later than what it repeats.
+pub spec fn State.is_valid(self) -> Bool {
+  (every key: EvidenceKey {
+    if @evidence.row(key) is some(first) { first <= @run_count(key.0) }
+  })
+    and every key: RepeatKey {
+      if @repeats.row(key) is not none {
+        @evidence.row((key.0, key.1, key.2)) is some(first) and first < key.3 <= @run_count(key.0)
+      }
+    }
+    and every key: (Name, RunNumber) {
+      if @withdrawals.row(key) is not none { @runs.row(key) is not none }
+    }
 }
 
 spec fn State.run_count(self, build: Name) -> Int { @runs.count_in(:under(build)) }
+
+spec fn State.change_count(self, build: Name) -> Int {
+  @decisions.count_in(:under(build)) + @run_count(build) + @log.count_in(:under(build))
+}
 
 pub fn State.new() -> State { State {} }
 
@@ -257,21 +322,22 @@ pub fn State.save_run(edit self, run: OpenRun, verdict: Verdict, ended: Moment) 
     succeeds
   }
 
-  claim if verdict is :failed { identical(@evidence, old @evidence) }
+  claim if verdict is :failed {
+    identical(@evidence, old @evidence) and identical(@repeats, old @repeats)
+  }
 
-  // A run that passed adds all of its reports to its own build, and nothing else to any build.
-  claim if succeeds and verdict is :passed {
-    every build: Name {
-      every report: Report {
-        @has_evidence(build, report)
-          == ((old self).has_evidence(build, report)
-            or (build == run.build and run.reports.has(report)))
+  // A run that passed stands by all of its reports, in its own build, and nothing else changes.
+  claim if succeeds and verdict is :passed and (old self).is_valid() {
+    every key: EvidenceKey {
+      every reporter: RunNumber {
+        @stands_by(key, reporter)
+          == ((old self).stands_by(key, reporter) or (reporter == result and is_in(run, key)))
       }
     }
   }
 
   // It's saved under a new number, which its new evidence cites, and all else is left alone.
-  claim identical(@decisions, old @decisions)
+  claim identical(self, State { ..old self, runs: @runs, evidence: @evidence, repeats: @repeats })
   claim if succeeds {
     result == (old self).run_count(run.build) + 1
       and (old @runs).row((run.build, result)) is none
@@ -299,11 +365,13 @@ pub fn State.save_run(edit self, run: OpenRun, verdict: Verdict, ended: Moment) 
 
   for report in run.reports {
     invariant @adds_evidence_to(old self, run.build, number)
-    invariant every build: Name {
-      every each: Report {
-        @has_evidence(build, each)
-          == ((old self).has_evidence(build, each)
-            or (build == run.build and run.reports.has(each) and not _rest.has(each)))
+    invariant every each: EvidenceKey {
+      repeat = (each.0, each.1, each.2, number)
+      if is_in(run, each) and not _rest.has(Report { decision: each.1, evaluation: each.2 }) {
+        @has_reported(each, number)
+      } else {
+        @evidence.row(each) == (old @evidence).row(each)
+          and @repeats.row(repeat) == (old @repeats).row(repeat)
       }
     }
 
@@ -318,12 +386,23 @@ pub fn State.save_run(edit self, run: OpenRun, verdict: Verdict, ended: Moment) 
   number
 }
 
-// The evidence is `earlier`'s, apart from new rows that cite this run.
+spec fn is_in(run: OpenRun, key: EvidenceKey) -> Bool {
+  key.0 == run.build and run.reports.has(Report { decision: key.1, evaluation: key.2 })
+}
+
+// The evidence and its repeats are `earlier`'s, apart from new rows that cite this run.
 spec fn State.adds_evidence_to(self, earlier: State, build: Name, number: RunNumber) -> Bool {
-  every key: EvidenceKey {
+  (every key: EvidenceKey {
     @evidence.row(key) == earlier.evidence.row(key)
       or (earlier.evidence.row(key) is none and key.0 == build and @evidence.row(key) == number)
-  }
+  })
+    and every key: RepeatKey {
+      @repeats.row(key) == earlier.repeats.row(key)
+        or (earlier.repeats.row(key) is none
+          and key.0 == build
+          and key.3 == number
+          and earlier.evidence.row((key.0, key.1, key.2)) is not none)
+    }
 }
 
 // ## Evidence
@@ -331,7 +410,7 @@ spec fn State.adds_evidence_to(self, earlier: State, build: Name, number: RunNum
 // The run passed, and is on record as having reported the evaluation.
 pub spec fn State.has_reported(self, key: EvidenceKey, run: RunNumber) -> Bool {
   @evidence.row(key) is some(first)
-    and (run == first or (run > first and @repeats.row((key.0, key.1, key.2, run)) is not none))
+    and (run == first or @repeats.row((key.0, key.1, key.2, run)) is not none)
 }
 
 // The run reported the evaluation, and still stands.
@@ -352,6 +431,12 @@ pub spec fn State.has_evidence(self, build: Name, report: Report) -> Bool {
 
 // Returns the run to cite for a row of `evidence`, unless all that reported it are withdrawn.
 fn State.standing_run(self, key: EvidenceKey, first: RunNumber) -> RunNumber? {
+  proved require @evidence.row(key) == first
+  claim match result {
+    some(run) => @stands_by(key, run) and if @is_valid() { @cites(key, run) }
+    none => every run: RunNumber { not @stands_by(key, run) }
+  }
+
   if not @is_withdrawn(key.0, first) { return first }
 
   for row in @repeats.all().under(key) {
@@ -368,15 +453,49 @@ pub fn State.evaluations(self, build: Name, name: Name) -> List<Evaluation> {
     result.has(each) == @has_evidence(build, Report { decision: name, evaluation: each })
   }
 
-  claim @is_oldest_first(build, name, result)
+  claim if @is_valid() {
+    @is_oldest_first(build, name, result) and every each in result {
+      any run: RunNumber { @cites((build, name, each), run) }
+    }
+  }
 
   var cited = List<(RunNumber, Evaluation)>()
   for row in @evidence.all().under((build, name)) {
+    invariant every (run, each) in cited {
+      @stands_by((build, name, each), run)
+        and _rest.rows_left().get((build, name, each)) is none
+        and if @is_valid() { @cites((build, name, each), run) }
+    }
+
+    invariant cited.all_distinct(((_, each)) => each)
+    invariant every each: Evaluation {
+      if @has_evidence(build, Report { decision: name, evaluation: each })
+          and _rest.rows_left().get((build, name, each)) is none {
+        any found in cited { found.1 == each }
+      }
+    }
+
     key = row.key()
+    prove key == (build, name, key.2)
     if @standing_run(key, row.value()) is some(run) { cited.push((run, key.2)) }
   }
 
-  cited.sorted().map(((_, reported)) => reported)
+  oldest_first = cited.sorted()
+  prove every (run, each) in oldest_first {
+    @stands_by((build, name, each), run) and if @is_valid() { @cites((build, name, each), run) }
+  }
+
+  prove every j in 0..oldest_first.size {
+    every i in 0..j { oldest_first[i].1 != oldest_first[j].1 }
+  }
+
+  prove if @is_valid() {
+    every j in 0..oldest_first.size {
+      every i in 0..j { @is_older(build, name, oldest_first[i].1, oldest_first[j].1) }
+    }
+  }
+
+  oldest_first.map(((_, reported)) => reported)
 }
 
 pub spec fn State.is_oldest_first(self, build: Name, name: Name, listed: [Evaluation]) -> Bool {
@@ -387,11 +506,11 @@ pub spec fn State.is_oldest_first(self, build: Name, name: Name, listed: [Evalua
 
 // Those that came with the same run are in their own order.
 pub spec fn State.is_older(self, build: Name, name: Name, a: Evaluation, b: Evaluation) -> Bool {
-  every first: RunNumber {
-    every second: RunNumber {
-      if @cites((build, name, a), first) and @cites((build, name, b), second) {
-        first < second or (first == second and a < b)
-      }
+  any first: RunNumber {
+    any second: RunNumber {
+      @cites((build, name, a), first)
+        and @cites((build, name, b), second)
+        and (first < second or (first == second and a < b))
     }
   }
 }
@@ -407,7 +526,9 @@ pub fn State.first_run_with(
   reported: Evaluation,
 ) -> (RunNumber, Run)? {
   claim if result is some((first, run)) {
-    @cites((build, name, reported), first) and @runs.row((build, first)) == run
+    @stands_by((build, name, reported), first)
+      and @runs.row((build, first)) == run
+      and if @is_valid() { @cites((build, name, reported), first) }
   }
 
   key = (build, name, reported)

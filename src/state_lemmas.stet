@@ -13,34 +13,100 @@ pub proof fn accepted_reports_still_fit(earlier: State, later: State, build: Nam
   claim later.could_produce(build, report)
 }
 
-// Later runs only add to the end of a decision's evaluations.
-pub proof fn evaluations_only_grow(earlier: State, later: State, build: Name, name: Name) {
-  require earlier.follows(State()), later.follows(earlier)
-  claim earlier.evaluations(build, name).is_prefix_of(later.evaluations(build, name))
+pub proof fn new_state_is_valid() { claim State().is_valid() }
+
+// The run that `earlier` cites for this evaluation hasn't been withdrawn since.
+pub spec fn State.upholds(self, earlier: State, key: EvidenceKey) -> Bool {
+  every run: RunNumber {
+    if earlier.cites(key, run) { @withdrawals.row((key.0, run)) is none }
+  }
+}
+
+// A run is cited until it's withdrawn.
+pub proof fn citation_stays(earlier: State, later: State, key: EvidenceKey) {
+  require earlier.is_valid(), later.follows(earlier), later.upholds(earlier, key)
+  claim every run: RunNumber {
+    if earlier.cites(key, run) { later.cites(key, run) }
+  }
+}
+
+// New runs come last, and a withdrawal only makes evaluations younger. So nothing moves ahead of
+// one whose run still stands.
+proof fn nothing_overtakes(
+  earlier: State,
+  later: State,
+  build: Name,
+  name: Name,
+  kept: Evaluation,
+) {
+  require earlier.is_valid(), later.follows(earlier), later.upholds(earlier, (build, name, kept))
+  require any run: RunNumber { earlier.cites((build, name, kept), run) }
+  claim later.has_evidence(build, Report { decision: name, evaluation: kept })
+  claim every other: Evaluation {
+    if later.is_older(build, name, other, kept) {
+      other != kept
+        and earlier.has_evidence(build, Report { decision: name, evaluation: other })
+        and not earlier.is_older(build, name, kept, other)
+    }
+  }
+
+  citation_stays(earlier, later, (build, name, kept))
+}
+
+// `now` still has `was[at]`, and has nothing ahead of it that wasn't ahead of it before.
+pub spec fn keeps_place(was: [Evaluation], now: [Evaluation], at: Int) -> Bool {
+  0 <= at < was.size and now.has(was[at]) and every j in 0..now.size {
+    every i in 0..j {
+      if now[j] == was[at] {
+        any k in 0..at { was[k] == now[i] }
+      }
+    }
+  }
+}
+
+pub proof fn evaluation_keeps_place(
+  earlier: State,
+  later: State,
+  build: Name,
+  name: Name,
+  at: Size,
+) {
+  require earlier.is_valid(), later.is_valid(), later.follows(earlier)
+  claim if earlier.evaluations(build, name).get(at) is some(kept)
+      and later.upholds(earlier, (build, name, kept)) {
+    keeps_place(earlier.evaluations(build, name), later.evaluations(build, name), at)
+  }
 
   was = earlier.evaluations(build, name)
   now = later.evaluations(build, name)
-  starts_alike(later, build, name, was, now, was.size)
+  if was.get(at) is some(kept) and later.upholds(earlier, (build, name, kept)) {
+    nothing_overtakes(earlier, later, build, name, kept)
+    prove every other in now {
+      if later.is_older(build, name, other, kept) {
+        any k in 0..at { was[k] == other }
+      }
+    }
+  }
 }
 
-// Two lists that are oldest first start alike, if the first has the oldest of the second's items.
-proof fn starts_alike(
-  saved: State,
-  build: Name,
-  name: Name,
-  was: [Evaluation],
-  now: [Evaluation],
-  count: Int,
-) {
-  require 0 <= count <= was.size
-  require saved.is_oldest_first(build, name, was), saved.is_oldest_first(build, name, now)
-  require every a in was { now.has(a) }
-  require every a in was {
-    every b in now { was.has(b) or saved.is_older(build, name, a, b) }
+// A condition's first pair is still its first, if both halves keep their places.
+pub proof fn first_pair_stays(was: [Evaluation], now: [Evaluation], chosen: Condition) {
+  claim every first: Pair {
+    if is_right(first, was, was.size, chosen)
+        and keeps_place(was, now, first.earlier)
+        and keeps_place(was, now, first.later) {
+      covers(now, chosen) and every pair: Pair {
+        if is_right(pair, now, now.size, chosen) {
+          now[pair.earlier] == was[first.earlier] and now[pair.later] == was[first.later]
+        }
+      }
+    }
+  } by {
+    if now.find(was[first.earlier]) is some(i) and now.find(was[first.later]) is some(j) {
+      prove i < j
+      prove every pair: Pair {
+        if is_right(pair, now, now.size, chosen) { pair.later == j }
+      }
+    }
   }
-
-  claim count <= now.size and every i in 0..count { was[i] == now[i] }
-
-  // If they agree so far, each list's next item is the oldest that's left in both.
-  if count > 0 { starts_alike(saved, build, name, was, now, count - 1) }
 }

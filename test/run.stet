@@ -184,9 +184,8 @@ fn nightly_reruns(port: net.Port) {
   var ci = sign_in(port, "ci"), rig = sign_in(port, "rig"), reviewer = sign_in(port, "reviewer")
   send_all(edit ci, List.filled_by(1000, i => "DECISION nightly d{i} a"))
   reports = List.filled_by(2000, i => "EVAL d{i / 2} {if i % 2 == 0 { "T T" } else { "F F" }}")
-  for _ in 0..500 {
-    send_all(edit rig, ["BEGIN nightly t"] + reports + ["END passed"])
-  }
+  run = ["BEGIN nightly t"] + reports + ["END passed"]
+  for _ in 0..500 { send_all(edit rig, run) }
 
   // Each takes a few milliseconds, and would take over 100 if it read every repeat.
   started = Clock.monotonic()
