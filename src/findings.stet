@@ -64,6 +64,11 @@ pub fn Tally.of(decision: Decision, evidence: [Evaluation], justified: [Conditio
     == range_list(0, decision.conditions.size).count(condition => covers(evidence, condition))
   claim result.justified == range_list(0, decision.conditions.size)
     .count(condition => not covers(evidence, condition) and justified.has(condition))
+  claim result.gaps() == range_list(0, decision.conditions.size)
+    .count(condition => not covers(evidence, condition) and not justified.has(condition))
+  claim (result.gaps() == 0) == every condition in 0..decision.conditions.size {
+    covers(evidence, condition) or justified.has(condition)
+  }
 
   found = find_pairs(evidence)
   prove every condition in 0..max_conditions {

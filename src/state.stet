@@ -92,6 +92,21 @@ pub State is saved_state.Stored {
       tx.keeps_rule("a repeat is of evidence, and is saved with a passing run", is_repeat)
     proved require kept_is_repeat
 
+    is_logged = after.withdrawals.all_changes(
+      before.withdrawals,
+      (key, _, row) => is_new_entry(before, after, key.0, row),
+    )
+      and after.justifications.all_changes(
+        before.justifications,
+        (key, _, row) => is_new_entry(before, after, key.0, row),
+      )
+      and after.signatures.all_changes(
+        before.signatures,
+        (build, _, row) => is_new_entry(before, after, build, row),
+      )
+    kept_is_logged = tx.keeps_rule("what a reviewer does is logged in its own build", is_logged)
+    proved require kept_is_logged
+
     kept_signed = tx.keeps_rule("a signed build never changes", spares_signed_builds(before, after))
     proved require kept_signed
 
@@ -108,6 +123,10 @@ pub State is saved_state.Stored {
 
 fn is_new_passing_run(before: State, after: State, build: Name, number: RunNumber) -> Bool {
   after.runs.get((build, number))?.verdict == :passed and not before.runs.has((build, number))
+}
+
+fn is_new_entry(before: State, after: State, build: Name, row: EntryNumber?) -> Bool {
+  row is some(number) and after.log.has((build, number)) and not before.log.has((build, number))
 }
 
 fn spares_signed_builds(before: State, after: State) -> Bool {
@@ -244,7 +263,11 @@ pub fn State.builds(self, after: Name?, limit: Size) -> List<Name> {
 }
 
 pub fn State.decision_names(self, build: Name) -> List<Name> {
-  @decisions.all().under(build).map(row => row.key().1)
+  claim every name: Name {
+    result.has(name) == (@decisions.row((build, name)) is not none)
+  }
+
+  @decisions.keys_in(:under(build)).map(key => key.1)
 }
 
 // What the saved text of a decision parses to.
@@ -516,7 +539,18 @@ pub spec fn State.is_older(self, build: Name, name: Name, a: Evaluation, b: Eval
 }
 
 pub fn State.tally(self, build: Name, name: Name) -> Tally fails Rejection {
-  Tally.of(@decision(build, name), @evaluations(build, name), @justified(build, name))
+  claim succeeds == (@uploaded(build, name) is not none)
+  claim if succeeds {
+    result.gaps() >= 0 and (result.gaps() == 0) == @has_no_gaps_in(build, name)
+  }
+
+  decision = @decision(build, name)
+  evidence = @evaluations(build, name)
+  prove every condition: Condition {
+    covers(evidence, condition) == @is_covered(build, name, condition)
+  }
+
+  Tally.of(decision, evidence, @justified(build, name))
 }
 
 pub fn State.first_run_with(

@@ -83,6 +83,16 @@ test "nothing that's saved can be changed or removed" {
   expect not is_allowed(state => state.signatures.remove("v3"))
 }
 
+test "a run can't be withdrawn, a condition justified or a build signed without a log entry" {
+  expect is_allowed(state => _ = state.withdraw("v1", 1, "why", stamp))
+  expect not is_allowed(state => state.withdrawals.put(("v1", 1), 1))
+  expect not is_allowed(state => state.justifications.put(("v1", "d", 0), 1))
+  expect not is_allowed(state => {
+    number = state.add_entry("v2", :signed, stamp)
+    state.signatures.put("v1", number)
+  })
+}
+
 test "nothing can be added to a signed build" {
   (build, is_open) = each(("v2", true), ("v3", false))
   expect is_allowed(state => state.decisions.put((build, "e"), "a")) == is_open

@@ -33,6 +33,20 @@ fn State.add_entry(edit self, build: Name, action: Action, stamp: Stamp) -> Entr
   number
 }
 
+// The build's log has gained just this entry, at its end, and no other build has changed at all.
+spec fn State.has_logged(
+  self,
+  earlier: State,
+  build: Name,
+  number: EntryNumber,
+  entry: Entry,
+) -> Bool {
+  number == earlier.log.count_in(:under(build)) + 1
+    and @log.row((build, number)) == entry
+    and @log.differs_only_at(earlier.log, (build, number))
+    and every other: Name { other == build or @agrees_on(other, earlier) }
+}
+
 // ## Withdrawing
 
 pub fn State.is_withdrawn(self, build: Name, run: RunNumber) -> Bool {
@@ -46,6 +60,24 @@ pub fn State.withdraw(
   reason: Reason,
   stamp: Stamp,
 ) -> EntryNumber fails Rejection {
+  claim succeeds
+    == (not (old self).is_signed(build)
+      and (old @runs).row((build, run))?.verdict == :passed
+      and not (old self).is_withdrawn(build, run))
+  claim if succeeds {
+    @has_logged(old self, build, result, Entry { action: :withdrew(run, reason), stamp })
+  }
+
+  // The run no longer stands by any report, and every other run still stands by all of its own.
+  claim if succeeds {
+    every key: EvidenceKey {
+      every reporter: RunNumber {
+        @stands_by(key, reporter)
+          == ((old self).stands_by(key, reporter) and (key.0, reporter) != (build, run))
+      }
+    }
+  }
+
   @check_unsigned(build)
   saved = @runs.get((build, run)) else fail Rejection(:missing, "{build} has no run {run}")
   if saved.verdict is :failed { fail Rejection(:conflict, "run {run} failed") }
@@ -58,12 +90,31 @@ pub fn State.withdraw(
 
 // ## Justifying
 
+// Two reports that runs stand by make a pair for the condition.
+pub spec fn State.is_covered(self, build: Name, name: Name, condition: Condition) -> Bool {
+  any a: Evaluation {
+    any b: Evaluation {
+      @has_evidence(build, Report { decision: name, evaluation: a })
+        and @has_evidence(build, Report { decision: name, evaluation: b })
+        and supports(a, b, condition)
+    }
+  }
+}
+
 // A condition that had no pair when its decision had this many reports.
 pub type Uncovered { build: Name, name: Name, condition: Condition, label: Text, reports: Int }
 
 // The search can take seconds, so it's done before the change, where it holds up no rig.
 pub fn State.check_uncovered(self, build: Name, name: Name, label: Str) -> Uncovered
     fails Rejection {
+  claim if succeeds {
+    (result.build, result.name) == (build, name)
+      and @uploaded(build, name) is some(decision)
+      and decision.conditions.get(result.condition) == result.label
+      and result.label == label
+      and not @is_covered(build, name, result.condition)
+  }
+
   @check_unsigned(build)
   condition = @decision(build, name).conditions.find_where(known => known == label)
     else fail Rejection(:missing, "{name} has no condition {label}")
@@ -80,6 +131,16 @@ fn State.report_count(self, build: Name, name: Name) -> Int {
 
 pub fn State.justify(edit self, checked: Uncovered, reason: Reason, stamp: Stamp) -> EntryNumber
     fails Rejection {
+  claim if succeeds {
+    action = Action.justified(checked.name, checked.label, reason)
+    @has_logged(old self, checked.build, result, Entry { action, stamp })
+      and @justifications.row((checked.build, checked.name, checked.condition)) == result
+      and @justifications.differs_only_at(
+        old @justifications,
+        (checked.build, checked.name, checked.condition),
+      )
+  }
+
   Uncovered { build, name, condition, label, reports } = checked
   @check_unsigned(build)
 
@@ -93,6 +154,10 @@ pub fn State.justify(edit self, checked: Uncovered, reason: Reason, stamp: Stamp
 
 // Returns the conditions that have a justification, whether or not they've been covered since.
 pub fn State.justified(self, build: Name, name: Name) -> List<Condition> {
+  claim every condition: Condition {
+    result.has(condition) == (@justifications.row((build, name, condition)) is not none)
+  }
+
   @justifications.keys_in(:under((build, name))).map(key => key.2)
 }
 
@@ -112,18 +177,44 @@ pub fn State.check_unsigned(self, build: Name) fails Rejection {
   if @is_signed(build) { fail Rejection(:signed, "{build} has been signed") }
 }
 
-// A build that had no gaps at this revision.
-pub type GapFree { build: Name, revision: Int }
+pub spec fn State.is_gap(self, build: Name, name: Name, condition: Condition) -> Bool {
+  @uploaded(build, name) is some(decision)
+    and condition < decision.conditions.size
+    and not @is_covered(build, name, condition)
+    and @justifications.row((build, name, condition)) is none
+}
+
+spec fn State.has_no_gaps_in(self, build: Name, name: Name) -> Bool {
+  every condition: Condition { not @is_gap(build, name, condition) }
+}
+
+spec fn State.has_no_gaps(self, build: Name) -> Bool {
+  every name: Name { @has_no_gaps_in(build, name) }
+}
+
+// A build that had no gaps in the State that was searched.
+pub type GapFree { build: Name, revision: Int, searched: ProofOnly<State> }
+  claim @searched.has_no_gaps(@build) and @revision == @searched.change_count(@build)
 
 // This searches the whole build, so it too is done before the change.
 pub fn State.check_gap_free(self, build: Name) -> GapFree fails Rejection {
+  claim succeeds
+    == (not @is_signed(build) and @decisions.count_in(:under(build)) > 0 and @has_no_gaps(build))
+  claim if succeeds { result.build == build and identical(result.searched, self) }
+
   @check_unsigned(build)
   @check_build(build)
+  names = @decision_names(build)
   var gaps = 0
-  for name in @decision_names(build) { gaps += @tally(build, name).gaps() }
+  for done, name in names {
+    invariant gaps >= 0 and (gaps == 0) == every i in 0..done { @has_no_gaps_in(build, names[i]) }
+
+    gaps += @tally(build, name).gaps()
+  }
+
   if gaps != 0 { fail Rejection(:gaps, "{gaps}") }
 
-  GapFree { build, revision: @revision(build) }
+  GapFree { build, revision: @revision(build), searched: proof_only(self) }
 }
 
 // Every change to a build adds one of these rows.
@@ -132,7 +223,15 @@ fn State.revision(self, build: Name) -> Int {
 }
 
 pub fn State.sign(edit self, checked: GapFree, stamp: Stamp) -> EntryNumber fails Rejection {
-  GapFree { build, revision } = checked
+  claim if succeeds {
+    @is_signed(checked.build)
+      and @has_logged(old self, checked.build, result, Entry { action: :signed, stamp })
+  }
+
+  // Whatever was saved during the search, a build has no gaps when it's signed.
+  claim if succeeds and (old self).follows(checked.searched) { @has_no_gaps(checked.build) }
+
+  GapFree { build, revision, .. } = checked
   @check_unsigned(build)
   if @revision(build) != revision {
     fail Rejection(:conflict, "{build} changed while it was being checked")
