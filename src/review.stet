@@ -105,9 +105,19 @@ fn gaps(saved: State, build: Name, after: Name?) -> List<Text> {
 }
 
 fn gaps_in(saved: State, build: Name, name: Name) -> List<Text> {
+  // GAPS lists a decision exactly when it would stop SIGN.
+  claim if succeeds { result.is_empty() == saved.has_no_gaps_in(build, name) }
+
   shown = Subject { saved, build, name, decision: saved.decision(build, name) }
+  found = examine_in(saved, build, name, shown.decision)
+  prove every condition, finding in found {
+    (finding is :uncovered(_)) == saved.is_gap(build, name, condition)
+  }
+
   var lines = List<Text>()
-  for condition, finding in examine_in(saved, build, name, shown.decision) {
+  for condition, finding in found {
+    invariant lines.is_empty() == every done in 0..condition { found[done] is not :uncovered(_) }
+
     if finding is :uncovered(_) { lines.push("{name} {shown.line(condition, finding)}") }
   }
 
@@ -127,6 +137,7 @@ fn Subject.line(self, condition: Condition, finding: Finding) -> Text {
 
 fn Subject.status(self, condition: Condition, finding: Finding) -> Text {
   claim result.starts_with("covered ") == (finding is :covered(..))
+  claim result.starts_with("justified ") == (finding is :justified)
   claim (result == "uncovered impossible") == (finding is :uncovered(:impossible))
   claim if finding is :covered(a, b) | :uncovered(:pair(a, b)) {
     result.ends_with("covered {@cite(a)} / {@cite(b)}")

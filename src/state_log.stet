@@ -184,7 +184,7 @@ pub spec fn State.is_gap(self, build: Name, name: Name, condition: Condition) ->
     and @justifications.row((build, name, condition)) is none
 }
 
-spec fn State.has_no_gaps_in(self, build: Name, name: Name) -> Bool {
+pub spec fn State.has_no_gaps_in(self, build: Name, name: Name) -> Bool {
   every condition: Condition { not @is_gap(build, name, condition) }
 }
 
