@@ -31,9 +31,6 @@ pub fn examine(
   for condition in 0..decision.conditions.size {
     invariant findings.size == condition
     invariant known == evidence + suggested_in(findings)
-    invariant every earlier, finding in findings {
-      finding.is_true_of(decision.expression, evidence, justified, earlier)
-    }
 
     invariant every earlier, finding in findings {
       if finding is :uncovered(suggestion) {

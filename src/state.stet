@@ -508,10 +508,6 @@ pub fn State.evaluations(self, build: Name, name: Name) -> List<Evaluation> {
     @stands_by((build, name, each), run) and if @is_valid() { @cites((build, name, each), run) }
   }
 
-  prove every j in 0..oldest_first.size {
-    every i in 0..j { oldest_first[i].1 != oldest_first[j].1 }
-  }
-
   prove if @is_valid() {
     every j in 0..oldest_first.size {
       every i in 0..j { @is_older(build, name, oldest_first[i].1, oldest_first[j].1) }

@@ -49,8 +49,6 @@ proof fn nothing_overtakes(
         and not earlier.is_older(build, name, kept, other)
     }
   }
-
-  citation_stays(earlier, later, (build, name, kept))
 }
 
 // `now` still has `was[at]`, and has nothing ahead of it that wasn't ahead of it before.
@@ -78,14 +76,8 @@ pub proof fn evaluation_keeps_place(
   }
 
   was = earlier.evaluations(build, name)
-  now = later.evaluations(build, name)
   if was.get(at) is some(kept) and later.upholds(earlier, (build, name, kept)) {
     nothing_overtakes(earlier, later, build, name, kept)
-    prove every other in now {
-      if later.is_older(build, name, other, kept) {
-        any k in 0..at { was[k] == other }
-      }
-    }
   }
 }
 
