@@ -1,5 +1,5 @@
 # Decision Coverage Collector
-A TCP server that collects condition outcomes from firmware test benches. For each condition of each decision, it shows a pair of evaluations in which changing that condition changed the outcome (MC/DC), or suggests the combinations that would make such a pair.
+A TCP server that collects condition outcomes from firmware test benches. For each condition of each decision, it shows a pair of evaluations in which changing that condition changed the outcome (MC/DC), or suggests the combinations that would make such a pair. Reviewers can then withdraw faulty runs, justify the conditions that need no pair, and sign the build.
 
 ## Running it
 Build it with `stet build`. Give each client a name, a role and a random token, and start it:
@@ -43,6 +43,12 @@ Each client has its own connection, as from `nc 127.0.0.1 7400`. Its lines are m
     due && !sensed
     due covered F- F run=1 test=bradycardia / TF T run=1 test=bradycardia
     sensed uncovered TF T run=1 test=bradycardia / TT F needed
+    > SIGN fw-2.4.1
+    ERR gaps 1
+    > JUSTIFY fw-2.4.1 pace sensed no sensing in this mode
+    OK 1
+    > SIGN fw-2.4.1
+    OK 2
 
 ## The protocol
 A request is one line of printable ASCII words, and the reply is `OK …` or `ERR reason detail`. A listing is `OK n` and then n lines. A client may send requests ahead, as long as it keeps reading the replies.
@@ -54,9 +60,14 @@ A request is one line of printable ASCII words, and the reply is `OK …` or `ER
 | `BEGIN build test` | a rig | `OK` |
 | `EVAL decision values outcome` | a rig, in a run | `OK` |
 | `END passed` or `END failed` | a rig, in a run | `OK` and the run's number, once it's on disk |
-| `COVERAGE build` | anyone | a listing of covered/all conditions, for the build and then for each decision |
+| `WITHDRAW build run reason` | a reviewer | `OK` and the number of its entry in the build's log, once it's on disk |
+| `JUSTIFY build decision condition reason` | a reviewer | the same |
+| `SIGN build` | a reviewer | the same, or `ERR gaps` and how many the build has |
+| `COVERAGE build` | anyone | a listing of covered/all conditions, for the build and then for each decision. A line has `justified=K` if K isn't 0, and a signed build's ends with `signed` |
 | `SHOW build decision` | anyone | a listing of the expression, and then each condition |
-| `RUNS build [after]` | anyone | a listing of up to 1,000 runs after that number: verdict, test, rig, reports accepted and rejected, and time |
+| `GAPS build [after]` | anyone | a listing of all the gaps of the first 1,000 decisions after that name that have any: the decision's name, and the condition's line from SHOW |
+| `RUNS build [after]` | anyone | a listing of up to 1,000 runs after that number: verdict or `withdrawn`, test, rig, reports accepted and rejected, and time |
+| `LOG build [after]` | anyone | a listing of up to 1,000 log entries after that number |
 | `BUILDS [after]` | anyone | a listing of up to 1,000 builds after that name |
 | `PING` | anyone | `OK`. A connection is closed after an hour of silence |
 
@@ -68,13 +79,29 @@ A request is one line of printable ASCII words, and the reply is `OK …` or `ER
 
 **A condition** is `covered` by the pair that's shown, or `uncovered` with a suggested pair, whose missing evaluations are marked `needed`. It's `uncovered impossible` if it can never change the decision, and `uncovered unsolved` if the search gave up, which takes over 12 repeated names. Suggestions take different names to be independent, so the firmware may not be able to reach one.
 
-**An error** of `syntax`, `denied`, `order` or `down` closes the connection. The others are `expression`, `conflict`, `missing`, `values`, `contradiction` and `quota`.
+**Withdrawing** a passed run takes it out of the evidence for good, as if it had failed. An evaluation stays if a *standing* run, one that passed and isn't withdrawn, reported it too, and it then cites the earliest of those. A failed or already withdrawn run is a `conflict`.
+
+**Among runs that were saved before this server had WITHDRAW, only an evaluation's first passed reporter counts as having reported it.** If you withdraw that run, the evaluation is gone until a newer run reports it.
+
+**Justifying** a condition records why it needs no pair, and is a `conflict` if it has one. While it has none, SHOW gives `justified by=NAME REASON` from its latest justification, and no suggestion. It never counts as covered. A *gap* is a condition that's neither covered nor justified.
+
+**Signing** closes a build that has no gaps, for good. DECISION, BEGIN, END, WITHDRAW, JUSTIFY and SIGN then get `signed`, and an END's run is discarded. SIGN may get `conflict` if the build changes while it's being checked, so send it again.
+
+**A log** is numbered from 1 in each build. A reason is the rest of its request's line, trimmed, and has 1 to 500 characters.
+
+    N withdrew RUN by=NAME at=TIME REASON
+    N justified DECISION CONDITION by=NAME at=TIME REASON
+    N signed by=NAME at=TIME
+
+**An error** of `syntax`, `denied`, `order` or `down` closes the connection. The others are `expression`, `conflict`, `missing`, `values`, `contradiction`, `quota`, `gaps` and `signed`.
 
 **Limits.** A line has 8,192 bytes, and the name of a build, a decision or a test 128. An expression has 64 conditions, which appear 256 times in all, each inside at most 1,024 `(` and `!` together. A build has 100,000 decisions. A run has 100,000 different reports, and any number of repeats.
 
-A decision can have any number of evaluations. SHOW and COVERAGE search them each time, which takes about 0.1 s for 65,000 different ones, and 2 to 7 s for a million. If an expression repeats many names and skips them in unrelated ways, the search can still compare most pairs: one that was built for that took 6 s with 65,000 evaluations, and 80 s with 260,000.
+A decision can have any number of evaluations. SHOW, COVERAGE, GAPS, JUSTIFY and SIGN search them each time, which takes about 0.1 s for 65,000 different ones, and 2 to 7 s for a million. If an expression repeats many names and skips them in unrelated ways, the search can still compare most pairs: one that was built for that took 6 s with 65,000 evaluations, and 80 s with 260,000. Rigs are served meanwhile. But if a run that reports JUSTIFY's decision is saved during its search, it searches again, and other saves wait for that.
 
-**Memory.** A query needs 100 to 200 bytes for each evaluation of its largest decision, and an open run up to 20 MB. If the server hasn't that much to spare, it resets that connection.
+Reruns don't slow a query, unless they're withdrawn. After 500 runs of the same 2,000 reports COVERAGE takes 1 ms, or 0.12 s if the first 499 are withdrawn.
+
+**Memory.** Every passed run's reports are kept, so those 500 runs take about 20 MB, and 50 MB of disk. A query needs up to 200 bytes for each evaluation of its largest decision, and room for its reply, which for GAPS can be over 30 MB. An open run needs up to 20 MB. If the server hasn't that much to spare, it resets that connection.
 
 ## What's proved
 **Reports**
@@ -83,20 +110,29 @@ A decision can have any number of evaluations. SHOW and COVERAGE search them eac
 
 **Saving**
 - An upload is accepted only if its build then has that expression, with the same conditions. That a good one is accepted is only tested.
-- A run is never refused for what it holds or what's already saved, though a full or failed disk, or a lack of memory, can stop it. That the store has room in one change for the largest run is only tested.
-- Saving a failed run leaves the evidence as it was. Saving a passed run adds its reports to its own build, and nothing else.
-- No command changes or removes anything that's saved, and each piece of evidence is saved along with a passing run of its own build.
-- Looking up a decision's evidence gives all of that build's, oldest first, and no other's.
+- Unless its build is signed, a run is never refused for what it holds or what's already saved, though a full or failed disk, or a lack of memory, can stop it. That the store has room in one change for the largest run is only tested.
+- Saving a failed run leaves the evidence as it was. Saving a passed run records it as a reporter of each of its reports, in its own build, and of nothing else.
+- No command changes or removes a decision, a run, a report or a log entry, or undoes a withdrawal or a signature. Each report is saved along with a passing run of its own build.
+- Looking up a decision's evidence gives just what that build's standing runs reported, oldest first.
 
 **Reviewing**
 - SHOW has a line for each condition, and says `covered` exactly when two evaluations in the evidence differ in that condition and the outcome, and agree on every other condition that both evaluated. The pair that it picks is such a pair. The count of a decision's covered conditions follows the same rule.
+- SHOW says `justified` exactly when a condition has a justification and no pair, and the count of those follows the same rule. Whose reason it shows is only tested.
 - Such a pair of checked reports shows a real effect: with all the other conditions held fixed, that condition alone changes the decision.
-- SHOW writes both halves of a pair, and cites each that's evidence by the run that it was saved with, and that run's test.
-- Once a condition is covered, SHOW picks the same pair for it, whatever commands come later.
+- SHOW writes both halves of a pair, and cites each that's evidence by the earliest standing run that reported it, and that run's test.
+- Once a condition is covered, SHOW picks the same pair for it, whatever commands come later, until a run that it cites is withdrawn.
 - SHOW says `uncovered impossible` only of a condition that can never change the decision. That the search doesn't give up too soon is only tested.
 - The expression can produce a suggested pair, and once both halves are evidence, its condition is covered. An evaluation is marked `needed` exactly when it isn't evidence.
 - The search for each suggestion is given the evidence and all the earlier suggestions. That it reuses one of them when it can is only tested.
 
-**Where the proofs stop.** They take an expression to be whatever the parser makes of the saved text, and assume that the store's tables work as documented. They say nothing of a call that panics. They don't follow a run from one request to the next, so each new piece of evidence is checked against its expression again at run time, and a run that fails that check isn't saved.
+**Signing off**
+- WITHDRAW is accepted exactly for a standing run of an unsigned build. That run then counts for nothing, and every other run's reports count as before.
+- SIGN's check passes an unsigned build exactly when it has no gaps. A build has none when it's signed, whatever was saved during the check. The number in `ERR gaps`, and that SIGN gets `conflict` only if its own build changed, are only tested.
+- No command changes anything that's saved about a signed build. That its listings depend on nothing else is only tested.
+- GAPS finds lines for a decision exactly when it has a gap. What they say, and the pages, are only tested.
+- WITHDRAW, JUSTIFY and SIGN each add one entry to the end of their build's log, which says what was done, and change no other build.
+- JUSTIFY's search refuses a covered condition. That it accepts an uncovered one, and notices a pair that's saved during the search, is only tested.
 
-The rest is only tested: reading expressions and requests, that each command calls the functions above with the right values, the letters that an evaluation is written with, COVERAGE's lines and totals, the other replies, sign-in and roles, the limits and timeouts, that the search for pairs ends and is quick, and that what was confirmed survives a crash or a power failure. One test sends generated runs to the whole server, and compares what reviewers see with a plain model.
+**Where the proofs stop.** They take an expression to be whatever the parser makes of the saved text, and assume that the store's tables work as documented, and hold only what this server's commands saved. They say nothing of a call that panics. They don't follow a run from one request to the next, so each new piece of evidence is checked against its expression again at run time, and a run that fails that check isn't saved.
+
+The rest is only tested: reading expressions and requests, that each command calls the functions above with the right values, the letters that an evaluation is written with, COVERAGE's lines and totals, the other replies, sign-in and roles, the limits and timeouts, that the search for pairs ends and is quick, that older data opens, and that what was confirmed survives a crash or a power failure. One test sends generated runs and reviews to the whole server, and compares what reviewers see with a plain model.
