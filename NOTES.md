@@ -1,7 +1,7 @@
 # Notes
 
 ## Open questions
-- **Does `signed` come ahead of `expression` too?** The ticket puts it ahead of `missing` and `conflict`. Here a request that's wrong in itself still gets `syntax`, `denied`, `order` or `expression` on a signed build. Either way, nothing is saved.
+- **What should RECALL do about a run in a signed build?** The ticket says "whichever build they're in", but a signed build never changes (rule 8). Here RECALL passes over such a run, and withdraws the rest. Its reply has no place to say so, so a signed build can still rest on a recalled rig's runs, and a reviewer has to find them with RUNS. Should the reply name them?
 
 ## Rules that must always hold
 1. The pair that I'm shown for a condition differs in that condition and in the outcome, and agrees on every other condition that both evaluated.
@@ -13,6 +13,8 @@
 7. A withdrawn run is never evidence, and withdrawing it loses nothing that a standing run reported.
 8. A signed build has no gaps, and no listing about it ever changes, whatever arrives at the same moment.
 9. A confirmed log entry is never lost or changed, and affects only its own build.
+10. A recall never withdraws another rig's run, or one that ended before `since`.
+11. A recall is saved whole or not at all, even if the server is killed.
 
 ## Other rules
 - A name that appears twice in a decision is one condition, so `a && b || !a && c` has three.
@@ -32,5 +34,9 @@
 - A suggestion reuses an evaluation from the evidence, or from an earlier condition's suggestion, if one can be half of its pair. That search stops after 10,000 steps, so with a lot of evidence it may ask for two new evaluations where one would do.
 - A run that never ended isn't listed. Nor is one whose build was signed while it was open: its reports are answered as usual, and its END gets `signed`, whatever the verdict.
 - SIGN answers `conflict` if it found no gaps, but its build gained a decision, a run or a log entry while it was looking. Send it again.
+- A request that's wrong in itself gets `syntax`, `denied`, `order` or `expression`, even on a signed build. `signed` comes ahead of `missing` and `conflict`.
+- RECALL's limit of 10,000 counts only the runs that it would withdraw. Any saved run makes its rig's name known, even one that failed, was withdrawn or is in a signed build.
+- RECALL goes by each run's saved `ended=` time, even if the clock has been set back and a later run has an earlier time.
+- `since` has a capital `T` and `Z`, and either no fraction or three digits of one. An offset, even `+00:00`, or a leap second is `syntax`.
 - A query has no time limit, and runs to its end after its client has left. Rigs are served meanwhile.
 - A role belongs to a name, and so to each of that name's tokens. The server doesn't start unless each name has exactly one of the roles 1, 2 and 3.
