@@ -11,6 +11,8 @@ const tokens = """
   astrid 1 reviewer-0123456789abcdef
   bo 1 bo-0123456789abcdef
   bench 2 rig-0123456789abcdef
+  bench-7 2 seven-0123456789abcdef
+  bench-8 2 eight-0123456789abcdef
   jenkins 3 ci-0123456789abcdef
   """
 
@@ -471,12 +473,14 @@ test "gaps are the conditions that are neither covered nor justified" {
 
 // ## Signing
 
-// Everything that can be read about `fw`.
-fn firmware_listings() -> List<Text> {
-  ["COVERAGE fw", "SHOW fw pace", "SHOW fw safe", "GAPS fw", "RUNS fw", "LOG fw"].map(
-    request => send("ci", request)
+// Everything that can be read about a build.
+fn listings_of(build: Str) -> List<Text> {
+  ["COVERAGE _", "SHOW _ pace", "SHOW _ safe", "GAPS _", "RUNS _", "LOG _"].map(
+    request => send("ci", request.replace("_", build))
   )
 }
+
+fn firmware_listings() -> List<Text> { listings_of("fw") }
 
 test "a build with gaps isn't signed" {
   with_firmware(() => {
@@ -579,6 +583,161 @@ test "a signature that's still being saved already refuses changes" {
   })
 }
 
+// ## Recalling
+
+const long_ago = "1970-01-01T00:00:00Z"
+
+// The rigs bench-7 and bench-8 have sent runs of `fw2` and `fw3`, and the last is withdrawn. The
+// scenario is given the time of the second.
+fn with_drifting_rig(scenario: fn(Str)) {
+  with_firmware(() => {
+    upload_pace("fw3")
+    for rig in ["seven", "eight"] { sign_in(rig) }
+    for (rig, run) in [
+      ("seven", "BEGIN fw2 idle\nEVAL pace F- F\nEND passed"),
+      ("seven", "BEGIN fw3 brady\nEVAL pace TF T\nEVAL pace F- F\nEND passed"),
+      ("seven", "BEGIN fw2 brady\nEVAL pace TF T\nEVAL pace TT F\nEND passed"),
+      ("eight", "BEGIN fw2 rest\nEVAL pace TF T\nEND passed"),
+      ("seven", "BEGIN fw2 noise\nEVAL safe T- T\nEND failed"),
+      ("seven", "BEGIN fw2 guard\nEVAL safe T- T\nEVAL safe F- F\nEND passed"),
+      ("seven", "BEGIN fw2 sense\nEVAL pace TT F\nEND passed"),
+    ] {
+      scenarios.wait(1s)
+      expect not send(rig, run).contains("ERR")
+    }
+
+    expect send("reviewer", "WITHDRAW fw2 6 wrong image") == "OK 1"
+    expect totals() == "fw2 3/4, fw3 1/2"
+    scenario(times_in("RUNS fw3", "ended=")[0])
+  })
+}
+
+fn totals() -> Text {
+  ["fw2", "fw3"].map(build => copy send("ci", "COVERAGE {build}").lines()[1]).join(", ")
+}
+
+fn times_in(request: Str, label: Str) -> List<Text> {
+  send("ci", request).words().filter_map(word => word.strip_prefix(label).map(at => copy at))
+}
+
+fn verdicts_of(build: Str) -> Text {
+  send("ci", "RUNS {build}").lines()[1..].map(line => line.words().list()[1]).join(" ")
+}
+
+// Everything that can be read about `fw2` and `fw3`.
+fn drift_listings() -> List<Text> { ["fw2", "fw3"].flat_map(build => listings_of(build)) }
+
+const drifted_runs = "OK 3\nfw2 2 entry=2\nfw2 5 entry=3\nfw3 1 entry=1"
+
+test "a recall withdraws a rig's standing runs from a time on, in each build" {
+  with_drifting_rig(since => {
+    sent = Clock.now()
+    expect send("bo", "RECALL bench-7 {since} failed calibration") == drifted_runs
+    confirmed = Clock.now()
+    expect totals() == "fw2 1/4, fw3 0/2"
+    expect verdicts_of("fw2") == "passed withdrawn passed failed withdrawn withdrawn"
+    expect status_of("fw2", "due") == "covered F- F run=1 test=idle / TF T run=3 test=rest"
+    expect log_without_times("LOG fw2 1") == [
+      "OK 2",
+      "2 withdrew 2 by=bo at=TIME failed calibration",
+      "3 withdrew 5 by=bo at=TIME failed calibration",
+    ]
+
+    times = times_in("LOG fw2 1\nLOG fw3", "at=")
+    expect times == List.filled(3, times[0])
+    expect time.parse(times[0]) is some(at) and sent.ms() <= at.ms() <= confirmed.ms()
+  })
+}
+
+test "a recall that's refused, or finds nothing, saves nothing" {
+  with_drifting_rig(since => {
+    listings = drift_listings()
+    (who, request, reply) = each(
+      ("bo", "RECALL bench-77 SINCE typo", "ERR missing"),
+      ("bo", "RECALL bench- SINCE typo", "ERR missing"),
+      ("bo", "RECALL bench-7 SINCE", "ERR syntax"),
+      ("bo", "RECALL bench-7 yesterday drift", "ERR syntax"),
+      ("bo", "RECALL bench-7 2027-01-07 drift", "ERR syntax"),
+      ("bo", "RECALL bench-7 2027-02-30T08:00:00Z drift", "ERR syntax"),
+      ("seven", "RECALL bench-7 SINCE drift", "ERR denied"),
+      ("ci", "RECALL bench-7 SINCE drift", "ERR denied"),
+      ("bo", "RECALL bench-7 2100-01-01T00:00:00Z drift", "OK 0"),
+    )
+    sign_in("{who}-2")
+    expect send("{who}-2", request.replace("SINCE", since)).starts_with(reply)
+    expect drift_listings() == listings
+  })
+}
+
+test "a recalled rig goes on, and can be recalled again after a restart without its token" {
+  with_drifting_rig(since => {
+    recall = "RECALL bench-7 {since} failed calibration"
+    expect send("bo", recall) == drifted_runs
+    expect send("seven", "BEGIN fw2 sense\nEVAL pace TT F") == "OK\nOK"
+    expect send("bo", recall) == "OK 0"
+    expect send("seven", "END passed") == "OK 7"
+    expect totals() == "fw2 2/4, fw3 0/2"
+    listings = drift_listings()
+
+    scenarios.kill()
+    scenarios.write_file("tokens", tokens.replace("bench-7 2 seven-0123456789abcdef\n", ""))
+    restart()
+    expect drift_listings() == listings
+    expect send("reviewer", "RECALL bench-7 {long_ago} scrapped")
+      == "OK 2\nfw2 1 entry=4\nfw2 7 entry=5"
+    expect totals() == "fw2 0/4, fw3 0/2"
+  })
+}
+
+test "a recall goes by each run's own time, to the millisecond, even if the clock was set back" {
+  with_server(() => {
+    upload_pace("v1")
+    for step in [0s, -10m, 20m] {
+      scenarios.move_clock(step)
+      _ = run_test("rig", "v1", "t", [], "passed")
+    }
+
+    first = time.parse(times_in("RUNS v1", "ended=")[0]) else panic("RUNS gave no time")
+    expect send("reviewer", "RECALL bench {first + 1ms} why") == "OK 1\nv1 3 entry=1"
+    expect send("reviewer", "RECALL bench {first} why") == "OK 1\nv1 1 entry=2"
+  })
+}
+
+test "a recall lists builds in BUILDS's order, and runs by their numbers" {
+  with_server(() => {
+    for (build, runs) in [("v2", 1), ("v10", 1), ("v1", 11)] {
+      upload_pace(build)
+      for _ in 0..runs { _ = run_test("rig", build, "t", [], "passed") }
+    }
+
+    in_v1 = List.filled_by(11, i => "v1 {i + 1} entry={i + 1}").join("\n")
+    expect send("reviewer", "RECALL bench {long_ago} why")
+      == "OK 13\n{in_v1}\nv10 1 entry=1\nv2 1 entry=1"
+  })
+}
+
+test "a rig is missing until it has a saved run, even a failed one" {
+  with_server(() => {
+    upload_pace("v1")
+    expect send("rig", "BEGIN v1 t") == "OK"
+    expect send("reviewer", "RECALL bench {long_ago} why") == "ERR missing no run came from bench"
+    expect send("rig", "END failed") == "OK 1"
+    expect send("reviewer", "RECALL bench {long_ago} why") == "OK 0"
+  })
+}
+
+test "a recall leaves a signed build alone, and withdraws the rig's other runs" {
+  with_firmware(() => {
+    justify_firmware()
+    expect send("reviewer", "SIGN fw") == "OK 5"
+    listings = firmware_listings()
+    expect send("bo", "RECALL bench {long_ago} drift") == "OK 0"
+    expect run_test("rig", "fw2", "t", ["TF T"], "passed") == "OK 1"
+    expect send("bo", "RECALL bench {long_ago} drift") == "OK 1\nfw2 1 entry=1"
+    expect firmware_listings() == listings
+  })
+}
+
 // ## Older data
 
 // What the last version without WITHDRAW saved for `with_firmware`'s decisions and runs.
@@ -610,6 +769,10 @@ test "older data gives the same answers, and knows only each evaluation's first 
     expect send("reviewer", "COVERAGE fw") == "OK 3\nfw 1/4\npace 0/2\nsafe 1/2"
     expect run_test("rig", "fw", "again", ["TF T"], "passed") == "OK 5"
     expect send("reviewer", "COVERAGE fw") == "OK 3\nfw 2/4\npace 1/2\nsafe 1/2"
+
+    // Older runs can be recalled too, and these all ended in the same millisecond.
+    expect send("reviewer", "WITHDRAW fw 5 why\nRECALL bench 2027-01-07T22:06:19.590Z why")
+      == "OK 2\nOK 2\nfw 3 entry=3\nfw 4 entry=4"
   })
 }
 

@@ -1,4 +1,5 @@
 // The requests, and how each is written as a line.
+import time
 import ./rejection { Rejection }
 import ./state { EntryNumber, Name, Reason, RunNumber, Verdict }
 
@@ -8,6 +9,7 @@ pub type Request =
   | report(decision: Name, values: Text, outcome: Text)
   | end(Verdict)
   | withdraw(build: Name, run: RunNumber, reason: Reason)
+  | recall(rig: Text, since: Moment, reason: Reason)
   | justify(build: Name, decision: Name, condition: Text, reason: Reason)
   | sign(build: Name)
   | query(Query)
@@ -43,6 +45,8 @@ pub fn parse(line: [u8]) -> Request fails Rejection {
       parse_run_number(run),
       parse_reason(text_after(text, words[..3])),
     )
+    ["RECALL", rig, since, ..] =>
+      :recall(rig, parse_time(since), parse_reason(text_after(text, words[..3])))
     ["JUSTIFY", build, decision, condition, ..] => :justify(
       parse_name(build),
       parse_name(decision),
@@ -87,6 +91,16 @@ fn parse_run_number(word: Str) -> RunNumber {
 
 fn parse_entry_number(word: Str) -> EntryNumber {
   word.to_int() else fail Rejection(:syntax, "expected an entry's number")
+}
+
+// `time.parse` takes other forms too, such as offsets, so the word has to be what RUNS would write.
+fn parse_time(word: Str) -> Moment {
+  if time.parse(word) is some(parsed) {
+    written = time.format_ms(parsed)
+    if word == written or word == written.replace(".000Z", "Z") { return parsed }
+  }
+
+  fail Rejection(:syntax, "expected a UTC time such as 2027-01-07T08:00:00Z")
 }
 
 fn parse_reason(text: Str) -> Reason {

@@ -11,3 +11,36 @@ test "an expression is taken as it was sent, however the line is spaced" (gaps: 
   line = "{blanks[0]}DECISION{blanks[1]}v{blanks[2]}d{blanks[3]}{source}{blanks[6]}"
   expect parse(line) == :decision("v", "d", source)
 }
+
+test "a recall's time is in UTC, with or without its milliseconds" {
+  (since, ms) = each(
+    ("1970-01-01T00:00:00Z", 0),
+    ("1969-12-31T23:59:59.999Z", -1),
+    ("2027-01-07T08:00:00Z", 1_799_308_800_000),
+    ("2027-01-07T08:00:00.000Z", 1_799_308_800_000),
+    ("2027-01-07T08:00:00.590Z", 1_799_308_800_590),
+    ("2028-02-29T00:00:00Z", 1_835_395_200_000),
+    ("0000-01-01T00:00:00Z", -62_167_219_200_000),
+    ("9999-12-31T23:59:59.999Z", 253_402_300_799_999),
+  )
+  expect parse("RECALL bench  {since}\t bad  probe ")
+    == :recall("bench", Moment.from_ms(ms), "bad  probe")
+}
+
+test "a time in any other form is refused" {
+  since = each(
+    "2027-01-07T08:00:00",
+    "2027-01-07T08:00Z",
+    "2027-01-07 08:00:00Z",
+    "2027-01-07t08:00:00Z",
+    "2027-01-07T08:00:00z",
+    "2027-01-07T08:00:00+00:00",
+    "2027-01-07T08:00:00+0100",
+    "2027-01-07T08:00:00.5Z",
+    "2027-01-07T08:00:00.590001Z",
+    "2027-01-07T24:00:00Z",
+    "2027-02-29T08:00:00Z",
+    "2016-12-31T23:59:60Z",
+  )
+  expect parse("RECALL bench {since} why") fails Rejection { reason: :syntax, .. }
+}

@@ -8,7 +8,7 @@ pub table Reason | closes_connection: Bool {
   order          | true   // BEGIN came inside a run, or EVAL or END outside one.
   expression     | false  // The expression can't be parsed, or is too large.
   conflict       | false  // It doesn't fit what the build already has.
-  missing        | false  // There's no such build, run, decision or condition.
+  missing        | false  // There's no such build, run, rig, decision or condition.
   values         | false  // A report has the wrong letters, or the wrong number of them.
   contradiction  | false  // The expression couldn't have produced the report.
   quota          | false  // It would go over one of the limits in README.md.

@@ -2,6 +2,7 @@
 part of state
 
 pub const max_reason_size = 500
+const max_runs_per_recall = 10_000
 
 pub type Reason = Text where 1 <= it.size <= max_reason_size
 
@@ -86,6 +87,50 @@ pub fn State.withdraw(
   number = @add_entry(build, :withdrew(run, reason), stamp)
   @withdrawals.insert((build, run), number)
   number
+}
+
+// ## Recalling
+
+// A run that a recall withdrew, and the entry that says so.
+pub data Recalled { build: Name, run: RunNumber, entry: EntryNumber }
+
+pub fn State.recall(
+  edit self,
+  rig: Str,
+  since: Moment,
+  reason: Reason,
+  stamp: Stamp,
+) -> List<Recalled> fails Rejection {
+  var recalled = List<Recalled>()
+  for (build, run) in @runs_to_recall(rig, since) {
+    entry = @withdraw(build, run, reason, stamp)
+    recalled.push(Recalled { build, run, entry })
+  }
+
+  recalled
+}
+
+// The clock can be set back, so a build's runs may not be in the order of their times.
+fn State.runs_to_recall(self, rig: Str, since: Moment) -> List<(Name, RunNumber)> fails Rejection {
+  var found = List<(Name, RunNumber)>(), is_known = false
+  for row in @runs.all() {
+    run = row.value()
+    if run.rig != rig { continue }
+    is_known = true
+    if run.verdict is :failed or run.ended < since { continue }
+
+    (build, number) = row.key()
+    if @is_withdrawn(build, number) or @is_signed(build) { continue }
+    if found.size == max_runs_per_recall {
+      fail Rejection(:quota, "a recall withdraws at most {max_runs_per_recall} runs")
+    }
+
+    found.push((build, number))
+  }
+
+  if not is_known { fail Rejection(:missing, "no run came from {rig}") }
+
+  found
 }
 
 // ## Justifying

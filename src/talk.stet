@@ -45,7 +45,8 @@ fn serve_requests(edit connection: listener.Connection, take session: Session) {
     var is_write = false
     reply = {
       request = protocol.parse(line)
-      is_write = request is :decision(..) | :end(_) | :withdraw(..) | :justify(..) | :sign(_)
+      is_write =
+        request is :decision(..) | :end(_) | :withdraw(..) | :recall(..) | :justify(..) | :sign(_)
       session.respond(request)
     } catch e {
       match e {
@@ -102,6 +103,13 @@ fn Session.respond(edit self, request: Request) -> Text {
 
       "OK {number}"
     }
+    :recall(rig, since, reason) => {
+      recalled = database.change(rules.no_caller(), (state, tx) => {
+        state.recall(rig, since, reason, @stamp(tx.now))
+      })
+
+      listing(recalled.map(each => "{each.build} {each.run} entry={each.entry}"))
+    }
     :justify(build, name, condition, reason) => {
       checked = search(saved => saved.check_uncovered(build, name, condition))
       number = database.change(rules.no_caller(), (state, tx) => {
@@ -116,7 +124,7 @@ fn Session.respond(edit self, request: Request) -> Text {
         database.change(rules.no_caller(), (state, tx) => state.sign(checked, @stamp(tx.now)))
       "OK {number}"
     }
-    :query(query) => answer(query)
+    :query(query) => listing(search(saved => review.answer(saved, query)))
     :ping => "OK"
   }
 }
@@ -129,8 +137,7 @@ fn search<T: Copy + Owned>(look: pure fn(State) -> T fails Rejection) -> T {
   cores.compute(() => look(saved)) else fail Rejection(:down, "the query was canceled")
 }
 
-fn answer(query: Query) -> Text {
-  lines = search(saved => review.answer(saved, query))
+fn listing(lines: [Text]) -> Text {
   var reply = "OK {lines.size}"
   for line in lines { reply.add("\n{line}") }
   reply
