@@ -37,6 +37,7 @@
 - A request that's wrong in itself gets `syntax`, `denied`, `order` or `expression`, even on a signed build. `signed` comes ahead of `missing` and `conflict`.
 - RECALL's limit of 10,000 counts only the runs that it would withdraw. Any saved run makes its rig's name known, even one that failed, was withdrawn or is in a signed build.
 - RECALL goes by each run's saved `ended=` time, even if the clock has been set back and a later run has an earlier time.
+- RECALL takes any rig's name that the tokens file allows, even one that's over 128 bytes or isn't ASCII, such as `bänk-7`. It has to match byte for byte.
 - `since` has a capital `T` and `Z`, and either no fraction or three digits of one. An offset, even `+00:00`, or a leap second is `syntax`.
 - A query has no time limit, and runs to its end after its client has left. Rigs are served meanwhile.
 - A role belongs to a name, and so to each of that name's tokens. The server doesn't start unless each name has exactly one of the roles 1, 2 and 3.

@@ -726,6 +726,18 @@ test "a rig is missing until it has a saved run, even a failed one" {
   })
 }
 
+test "a rig can be recalled by any name that the tokens file can give it" {
+  name = each("bänk-7", "r".repeat(255))
+  listed = "{tokens}\n{name} 2 odd-0123456789abcdef"
+  scenarios.run(main, settings: arguments, files: [("tokens", listed)], () => {
+    for connection in ["reviewer", "odd", "ci"] { sign_in(connection) }
+    upload_pace("v1")
+    expect run_test("odd", "v1", "t", [], "passed") == "OK 1"
+    expect send("reviewer", "RUNS v1").contains(" rig={name} ")
+    expect send("reviewer", "RECALL {name} {long_ago} why") == "OK 1\nv1 1 entry=1"
+  })
+}
+
 test "a recall leaves a signed build alone, and withdraws the rig's other runs" {
   with_firmware(() => {
     justify_firmware()

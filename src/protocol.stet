@@ -31,7 +31,9 @@ pub fn parse_auth(line: [u8]) -> Text fails Rejection {
 }
 
 pub fn parse(line: [u8]) -> Request fails Rejection {
-  text = printable(line) else fail Rejection(:syntax, "a request is printable ASCII")
+  text = printable(line)
+    else printable_but_for_rig(line)
+    else fail Rejection(:syntax, "a request is printable ASCII")
   words = text.words().list()
   match words {
     ["DECISION", build, name, _, ..] =>
@@ -71,7 +73,17 @@ pub fn parse(line: [u8]) -> Request fails Rejection {
 
 // What one client sends is shown to others, so it mustn't hold a terminal's control codes.
 fn printable(line: [u8]) -> Str? {
-  if line.all(c => c is ' '..='~' | '\t') { line.utf8() } else { none }
+  if line.all(is_printable) { line.utf8() } else { none }
+}
+
+fn is_printable(byte: u8) -> Bool { byte is ' '..='~' | '\t' }
+
+// A rig's name comes from the tokens file, so RECALL has to take one such as `bänk-7`.
+fn printable_but_for_rig(line: [u8]) -> Str? {
+  text = try line.utf8()
+  ["RECALL", rig, ..] = text.words().list() else return none
+  unprintable = line.count(byte => not is_printable(byte))
+  if unprintable == rig.bytes.count(byte => byte >= 0x80) { text } else { none }
 }
 
 // Returns the rest of a line that begins with these words, keeping the spaces inside it.

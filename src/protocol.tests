@@ -44,3 +44,15 @@ test "a time in any other form is refused" {
   )
   expect parse("RECALL bench {since} why") fails Rejection { reason: :syntax, .. }
 }
+
+test "only a recall's rig can have letters outside ASCII" {
+  line = each(
+    "RECALL bänk 2027-01-07T08:00:00Z lös",
+    "RECALL bänk 2027-01-07T08:00:00Z bänk",
+    "RECALL bänk 2027-01-07T08:00:00Z \u{1b}[2J",
+    "RECALL bänk\u{1b} 2027-01-07T08:00:00Z why",
+    "RECALL bänk\r2027-01-07T08:00:00Z why",
+    "BEGIN bänk t",
+  )
+  expect parse(line) fails Rejection { reason: :syntax, .. }
+}
