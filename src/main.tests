@@ -558,6 +558,7 @@ test "a build isn't signed over a change that's still being saved, unless it's t
     conflict = "ERR conflict fw changed while it was being checked"
     (who, request, reply) = each(
       ("bo", "WITHDRAW fw 3 why", conflict),
+      ("bo", "RECALL bench 1970-01-01T00:00:00Z why", conflict),
       ("ci", "DECISION fw extra x", conflict),
       ("bo", "SIGN fw", "ERR signed fw has been signed"),
       ("ci", "DECISION fw2 extra x", "OK 5"),
@@ -790,8 +791,15 @@ test "older data gives the same answers, and knows only each evaluation's first 
 
 // ## Against a model
 
+// Each case is named for its connection.
+table Rig | account: Str {
+  seven   | "bench-7"
+  eight   | "bench-8"
+}
+
 // The firmware that's on the bench may not be the build that the rig names.
 data Bench {
+  rig: Rig,
   build: Build,
   firmware: Build,
   inputs: [Inputs; 2],
@@ -801,20 +809,22 @@ data Bench {
 
 type Benches = List<Bench> where it.size <= 12
 
-// What a reviewer does to that build after the run. Each number picks one of the choices.
-type Review = withdraw(u8) | justify(u8) | sign
+// What a reviewer does to that build after the run. Each number picks one of the choices. A recall
+// begins at the time of one of that build's runs.
+type Review = withdraw(u8) | recall(Rig, u8) | justify(u8) | sign
 
 const labels: List<Text> = ["a", "b", "c"]
 
 test "the server agrees with a plain model after each run and review" (benches: Benches) {
   with_server(() => {
     for build in Build.all { _ = send("ci", "DECISION {build.name} pace {build.source}") }
+    for rig in Rig.all { sign_in(rig.name) }
     var saved = Build.all.map(_ => model.Saved {}), pairs = Map<(Build, Text), Text>()
     for bench in benches {
       run_on_both(bench, edit saved[Int(bench.build)])
       compare_builds(saved, edit pairs)
       for review in bench.then.filter_map(chosen => chosen) {
-        review_on_both(bench.build, review, edit saved[Int(bench.build)], edit pairs)
+        review_on_both(bench.build, review, edit saved, edit pairs)
         compare_builds(saved, edit pairs)
       }
     }
@@ -826,7 +836,7 @@ test "the server agrees with a plain model after each run and review" (benches: 
 
 fn run_on_both(bench: Bench, edit saved: model.Saved) {
   number = saved.runs.size + 1
-  expect send("rig", "BEGIN {bench.build.name} t{number}")
+  expect send(bench.rig.name, "BEGIN {bench.build.name} t{number}")
     == if saved.is_signed { "ERR signed {bench.build.name} has been signed" } else { "OK" }
   if saved.is_signed { return }
 
@@ -834,26 +844,38 @@ fn run_on_both(bench: Bench, edit saved: model.Saved) {
   for inputs in bench.inputs {
     report = bench.firmware.report(inputs)
     fits = bench.build.can_report(report)
-    expect send("rig", "EVAL pace {report}")
+    expect send(bench.rig.name, "EVAL pace {report}")
       .starts_with(if fits { "OK" } else { "ERR contradiction" })
     if fits { reports.push(report) }
   }
 
-  expect send("rig", if bench.has_passed { "END passed" } else { "END failed" }) == "OK {number}"
-  saved.runs.push(model.Run { reports, has_passed: bench.has_passed })
+  expect send(bench.rig.name, if bench.has_passed { "END passed" } else { "END failed" })
+    == "OK {number}"
+  ended = time.parse(times_in("RUNS {bench.build.name}", "ended=")[number - 1])
+    else panic("RUNS gave no time")
+  saved.runs.push(model.Run {
+    reports,
+    has_passed: bench.has_passed,
+    rig: bench.rig.account,
+    ended,
+  })
 }
 
 fn review_on_both(
   build: Build,
   review: Review,
-  edit saved: model.Saved,
+  edit builds: [model.Saved],
   edit pairs: Map<(Build, Text), Text>,
 ) {
+  edit saved = builds[Int(build)]
   (request, expected) = match review {
     :withdraw(pick) => {
       run = Int(pick) % (saved.runs.size + 1) + 1
-      pairs.retain((key, pair) => key.0 != build or not pair.contains(" run={run} "))
       ("WITHDRAW {build.name} {run} why", saved.withdraw(run))
+    }
+    :recall(rig, pick) => {
+      since = saved.runs[Int(pick) % saved.runs.size].ended
+      ("RECALL {rig.account} {since} why", model.recall(edit builds, rig.account, since))
     }
     :justify(pick) => {
       reason = "reason {saved.entries}"
@@ -863,6 +885,7 @@ fn review_on_both(
   }
 
   expect send("reviewer", request).starts_with(expected)
+  pairs.retain((key, pair) => builds[Int(key.0)].cites_only_standing_runs(pair))
 }
 
 fn compare_builds(saved: [model.Saved], edit pairs: Map<(Build, Text), Text>) {
@@ -993,6 +1016,66 @@ test "whatever fails, an entry is saved with its effect or not at all, and a con
   })
 }
 
+test "a recall sees a change that's still being saved" {
+  with_firmware(() => {
+    justify_firmware()
+    expect send("rig", "BEGIN fw2 late") == "OK"
+    recall = "RECALL bench {long_ago} drift"
+    (who, request, reply) = each(
+      ("rig", "END passed", "OK 3\nfw 3 entry=5\nfw 4 entry=6\nfw2 1 entry=1"),
+      ("bo", "WITHDRAW fw 3 why", "OK 1\nfw 4 entry=6"),
+      ("bo", "SIGN fw", "OK 0"),
+      ("bo", recall[..], "OK 0"),
+    )
+    send_to_slow_disk(who, request)
+    expect send("reviewer", recall) == reply
+  })
+}
+
+test "whatever arrives with a recall, each run is withdrawn once, and never from a signed build" {
+  with_firmware(() => {
+    justify_firmware()
+    for reviewer in ["reviewer-2", "bo-2"] { sign_in(reviewer) }
+    expect send("rig", "BEGIN fw2 t\nEND passed\nBEGIN fw2 late") == "OK\nOK 1\nOK"
+    recall = "RECALL bench {long_ago} drift"
+    requests = [
+      ("reviewer", "SIGN fw"),
+      ("bo", recall[..]),
+      ("bo-2", recall[..]),
+      ("reviewer-2", "WITHDRAW fw2 1 why"),
+      ("rig", "END passed"),
+    ]
+    replies = simulate(only: [], () => tasks.map(requests, ((who, request)) => send(who, request)))
+
+    is_signed = replies[0] == "OK 5"
+    expect (send("ci", "GAPS fw") == "OK 0") == is_signed
+    expect replies[1..3].all(reply => reply.starts_with("OK "))
+    listed = replies[1] + replies[2]
+    for run in [3, 4] {
+      expect listed.count("\nfw {run} ") == if is_signed { 0 } else { 1 }
+    }
+
+    expect listed.count("\nfw2 1 ") == if replies[3] == "OK 1" { 0 } else { 1 }
+
+    late = listed.count("\nfw2 2 ")
+    expect verdicts_of("fw2") == ["withdrawn passed", "withdrawn withdrawn"][late]
+    expect log_without_times("LOG fw2")[0] == "OK {1 + late}"
+  })
+}
+
+test "whatever fails, a recall is saved whole or not at all, and a confirmed one is kept" {
+  with_drifting_rig(since => {
+    listings = drift_listings()
+    reply = simulate(() => send("bo", "RECALL bench-7 {since} drift"))
+    cut_power_and_restart()
+
+    was_saved = totals() == "fw2 1/4, fw3 0/2"
+      and verdicts_of("fw2") == "passed withdrawn passed failed withdrawn withdrawn"
+      and times_in("LOG fw2 1\nLOG fw3", "at=").size == 3
+    expect was_saved or (drift_listings() == listings and not reply.starts_with("OK"))
+  })
+}
+
 test "when the disk fails, a rig is told whether its run may have been saved, and is cut off" {
   with_server(() => {
     upload_pace("v1")
@@ -1027,6 +1110,13 @@ test "a saved run, decision or entry is confirmed without waiting for the next o
       ("reviewer", "JUSTIFY v1 pace due why\nJUSTIFY v1 pace sensed why", "OK 1"),
     )
     expect send(who, lines) == first_replies
+  })
+}
+
+test "a recall is confirmed without waiting for the next write" {
+  with_drifting_rig(since => {
+    scenarios.set_disk_fault(:slow(2s))
+    expect send("bo", "RECALL bench-7 {since} drift\nWITHDRAW fw2 1 why") == drifted_runs
   })
 }
 

@@ -33,7 +33,7 @@ pub fn is_pair(first: Str, second: Str, chosen: Size) -> Bool {
 }
 
 // `reports` has the accepted ones.
-pub data Run { reports: List<Text>, has_passed: Bool }
+pub data Run { reports: List<Text>, has_passed: Bool, rig: Text, ended: Moment }
 
 // `reasons` has each condition's latest justification.
 pub data Saved {
@@ -82,6 +82,14 @@ pub fn Saved.cite(self, report: Str) -> Text {
   }
 }
 
+pub fn Saved.cites_only_standing_runs(self, pair: Str) -> Bool {
+  for at, run in @runs {
+    if not run.has_passed and pair.contains(" run={at + 1} ") { return false }
+  }
+
+  true
+}
+
 // Each of these returns how the server's reply should begin.
 
 // A withdrawn run is as if it had failed.
@@ -91,6 +99,23 @@ pub fn Saved.withdraw(edit self, run: Int) -> Text {
   if not @runs[run - 1].has_passed { return "ERR conflict" }
   @runs[run - 1].has_passed = false
   @log()
+}
+
+// It's a WITHDRAW for each of the rig's runs from that time on, and lists those that were accepted.
+pub fn recall(edit builds: [Saved], rig: Str, since: Moment) -> Text {
+  if not builds.any(saved => saved.runs.any(run => run.rig == rig)) { return "ERR missing" }
+
+  var lines = List<Text>()
+  for build in Build.all {
+    edit saved = builds[Int(build)]
+    for at, run in copy saved.runs {
+      if run.rig == rig and run.ended >= since and saved.withdraw(at + 1).starts_with("OK") {
+        lines.push("\n{build.name} {at + 1} entry={saved.entries}")
+      }
+    }
+  }
+
+  "OK {lines.size}{lines.join("")}"
 }
 
 pub fn Saved.justify(edit self, chosen: Size, reason: Str) -> Text {
