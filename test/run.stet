@@ -4,12 +4,14 @@ import io
 import net
 import settings
 import tasks
+import time
 import server/listener { Connection }
 
 const batch_size = 200  // lines that are sent before their replies are read
 const tokens = """
   reviewer 1 reviewer-0123456789abcdef
   rig 2 rig-0123456789abcdef
+  drifter 2 drifter-0123456789abcdef
   ci 3 ci-0123456789abcdef
   """
 
@@ -31,6 +33,7 @@ fn main() {
   pages_of_gaps(port)
   nightly_reruns(port)
   signing_a_busy_build(port)
+  largest_recall(port)
 
   if exec.stop(server, :term, 10s) is not :exited(0) { panic("the server didn't stop cleanly") }
 }
@@ -217,6 +220,42 @@ fn signing_a_busy_build(port: net.Port) {
   check(edit rig, "LOG soak 17", "OK 0")
   check(edit rig, "END passed", "OK")
   expect_line(edit reviewer, "OK 18")
+}
+
+// The rig has one run too many, so the reviewer works back from a later time. Its failed, withdrawn
+// and signed runs don't count toward the limit.
+fn largest_recall(port: net.Port) {
+  var ci = sign_in(port, "ci"), rig = sign_in(port, "drifter"), reviewer = sign_in(port, "reviewer")
+  builds = List.filled_by(50, i => i.zero_pad(128))
+  send_all(edit ci, (builds + ["early", "shipped"]).map(build => "DECISION {build} d a"))
+  send_all(edit rig, covering_runs("early", 1))
+  _ = tasks.sleep(10ms)
+  since = time.format_ms(Clock.now())
+
+  _ = tasks.map(builds, build => {
+    var other = sign_in(port, "drifter")
+    send_all(edit other, covering_runs(build, 200))
+  })
+
+  send_all(edit rig, covering_runs("early", 1) + covering_runs("shipped", 1))
+  send_all(edit rig, ["BEGIN early t", "END failed"])
+  send_all(edit reviewer, ["WITHDRAW early 2 loose probe", "SIGN shipped"])
+
+  recall_all = "RECALL drifter 1970-01-01T00:00:00Z drift"
+  check(edit reviewer, recall_all, "ERR quota")
+  check(edit ci, "LOG {builds[0]}", "OK 0")
+  check(edit reviewer, "RECALL drifter {since} {"r".repeat(500)}", "OK 10000")
+  for build in builds {
+    for run in 1..=200 { expect_line(edit reviewer, "{build} {run} entry={run}") }
+    check_listing(edit ci, "COVERAGE {build}", 2, "{build} 0/1")
+  }
+
+  check_listing(edit reviewer, recall_all, 1, "early 1 entry=2")
+}
+
+fn covering_runs(build: Str, count: Size) -> List<Text> {
+  run: List<Text> = ["BEGIN {build} t", "EVAL d T T", "EVAL d F F", "END passed"]
+  List.filled(count, run).join([])
 }
 
 fn chain(count: Size, operator: Str) -> Text { List.filled_by(count, i => "c{i}").join(operator) }
