@@ -94,6 +94,16 @@ pub fn State.withdraw(
 // A run that a recall withdrew, and the entry that says so.
 pub data Recalled { build: Name, run: RunNumber, entry: EntryNumber }
 
+// It's a standing run of that rig, from `since` on, in a build that can still change.
+spec fn State.is_recallable(self, key: (Name, RunNumber), rig: Str, since: Moment) -> Bool {
+  @runs.row(key) is some(run)
+    and run.rig == rig
+    and run.ended >= since
+    and run.verdict is :passed
+    and @withdrawals.row(key) is none
+    and @signatures.row(key.0) is none
+}
+
 pub fn State.recall(
   edit self,
   rig: Str,
@@ -101,8 +111,29 @@ pub fn State.recall(
   reason: Reason,
   stamp: Stamp,
 ) -> List<Recalled> fails Rejection {
+  // Another rig's run, or one that ended before `since`, counts just as it did.
+  claim every key: (Name, RunNumber) {
+    if @runs.row(key) is some(run) and (run.rig != rig or run.ended < since) {
+      @withdrawals.row(key) == (old @withdrawals).row(key)
+    }
+  }
+
+  claim identical(self, State { ..old self, log: @log, withdrawals: @withdrawals })
+  claim if fails { identical(self, old self) }
+
+  // It's refused only if its search is. It withdraws, logs and lists just the runs that were found.
+  claim if (old self).runs_to_recall(rig, since) returns keys {
+    succeeds and result.size == keys.size and @has_recalled(old self, keys, result, reason, stamp)
+  } else {
+    fails
+  }
+
+  found = @runs_to_recall(rig, since)
   var recalled = List<Recalled>()
-  for (build, run) in @runs_to_recall(rig, since) {
+  for done, (build, run) in found {
+    invariant identical(self, State { ..old self, log: @log, withdrawals: @withdrawals })
+    invariant recalled.size == done and @has_recalled(old self, found, recalled, reason, stamp)
+
     entry = @withdraw(build, run, reason, stamp)
     recalled.push(Recalled { build, run, entry })
   }
@@ -110,10 +141,65 @@ pub fn State.recall(
   recalled
 }
 
+// `listed` has the first of these runs, in order. Each was withdrawn by a new entry, and nothing
+// else was withdrawn or logged.
+spec fn State.has_recalled(
+  self,
+  earlier: State,
+  keys: [(Name, RunNumber)],
+  listed: [Recalled],
+  reason: Reason,
+  stamp: Stamp,
+) -> Bool {
+  (every at, each in listed {
+    keys.get(at) == (each.build, each.run)
+      and @withdrawals.row((each.build, each.run)) == each.entry
+      and earlier.log.row((each.build, each.entry)) is none
+      and @log.row((each.build, each.entry)) == Entry { action: :withdrew(each.run, reason), stamp }
+  })
+    and every key: (Name, RunNumber) {
+      @withdrawals.row(key) == earlier.withdrawals.row(key)
+        or any each in listed { key == (each.build, each.run) }
+    }
+    and every key: (Name, EntryNumber) {
+      @log.row(key) == earlier.log.row(key)
+        or any each in listed { key == (each.build, each.entry) }
+    }
+}
+
 // The clock can be set back, so a build's runs may not be in the order of their times.
 fn State.runs_to_recall(self, rig: Str, since: Moment) -> List<(Name, RunNumber)> fails Rejection {
+  claim if succeeds {
+    result.size <= 10_000
+      and is_ascending(result)
+      and every key: (Name, RunNumber) { result.has(key) == @is_recallable(key, rig, since) }
+  }
+
+  claim succeeds
+    or (fails Rejection { reason: :missing, .. })
+    or any keys: List<(Name, RunNumber)> { @are_too_many_to_recall(keys, rig, since) }
+
+  claim (fails Rejection { reason: :missing, .. }) == every key: (Name, RunNumber) {
+    if @runs.row(key) is some(run) { run.rig != rig }
+  }
+
   var found = List<(Name, RunNumber)>(), is_known = false
   for row in @runs.all() {
+    invariant every key: (Name, RunNumber) {
+      found.has(key) == (@is_recallable(key, rig, since) and _rest.rows_left().get(key) is none)
+    }
+
+    invariant is_ascending(found)
+    invariant every key in found {
+      every later: (Name, RunNumber) {
+        if _rest.rows_left().get(later) is not none { key < later }
+      }
+    }
+
+    invariant is_known == any key: (Name, RunNumber) {
+      @runs.row(key) is some(seen) and seen.rig == rig and _rest.rows_left().get(key) is none
+    }
+
     run = row.value()
     if run.rig != rig { continue }
     is_known = true
@@ -121,16 +207,33 @@ fn State.runs_to_recall(self, rig: Str, since: Moment) -> List<(Name, RunNumber)
 
     (build, number) = row.key()
     if @is_withdrawn(build, number) or @is_signed(build) { continue }
-    if found.size == max_runs_per_recall {
+    found.push((build, number))
+    if found.size > max_runs_per_recall {
+      prove @are_too_many_to_recall(found, rig, since)
       fail Rejection(:quota, "a recall withdraws at most {max_runs_per_recall} runs")
     }
-
-    found.push((build, number))
   }
 
   if not is_known { fail Rejection(:missing, "no run came from {rig}") }
 
   found
+}
+
+spec fn State.are_too_many_to_recall(
+  self,
+  keys: [(Name, RunNumber)],
+  rig: Str,
+  since: Moment,
+) -> Bool {
+  keys.size > 10_000
+    and is_ascending(keys)
+    and every key in keys { @is_recallable(key, rig, since) }
+}
+
+spec fn is_ascending(keys: [(Name, RunNumber)]) -> Bool {
+  every j in 0..keys.size {
+    every i in 0..j { keys[i] < keys[j] }
+  }
 }
 
 // ## Justifying
