@@ -1,5 +1,5 @@
 # Decision Coverage Collector
-A TCP server that collects condition outcomes from firmware test benches. For each condition of each decision, it shows a pair of evaluations in which changing that condition changed the outcome (MC/DC), or suggests the combinations that would make such a pair. Reviewers can then withdraw faulty runs, justify the conditions that need no pair, and sign the build.
+A TCP server that collects condition outcomes from firmware test benches. For each condition of each decision, it shows a pair of evaluations in which changing that condition changed the outcome (MC/DC), or suggests the combinations that would make such a pair. Reviewers can then withdraw faulty runs, recall a rig's runs, justify the conditions that need no pair, and sign the build.
 
 ## Running it
 Build it with `stet build`. Give each client a name, a role and a random token, and start it:
@@ -51,7 +51,7 @@ Each client has its own connection, as from `nc 127.0.0.1 7400`. Its lines are m
     OK 2
 
 ## The protocol
-A request is one line of printable ASCII words, and the reply is `OK …` or `ERR reason detail`. A listing is `OK n` and then n lines. A client may send requests ahead, as long as it keeps reading the replies.
+A request is one line of printable ASCII words, apart from a rig's name in RECALL, and the reply is `OK …` or `ERR reason detail`. A listing is `OK n` and then n lines. A client may send requests ahead, as long as it keeps reading the replies.
 
 | Request | Who | Reply |
 |-|-|-|
@@ -63,6 +63,7 @@ A request is one line of printable ASCII words, and the reply is `OK …` or `ER
 | `WITHDRAW build run reason` | a reviewer | `OK` and the number of its entry in the build's log, once it's on disk |
 | `JUSTIFY build decision condition reason` | a reviewer | the same |
 | `SIGN build` | a reviewer | the same, or `ERR gaps` and how many the build has |
+| `RECALL rig since reason` | a reviewer | a listing of the runs that it withdrew, once it's on disk: `BUILD RUN entry=N`, in BUILDS's order and then by run number |
 | `COVERAGE build` | anyone | a listing of covered/all conditions, for the build and then for each decision. A line has `justified=K` if K isn't 0, and a signed build's ends with `signed` |
 | `SHOW build decision` | anyone | a listing of the expression, and then each condition |
 | `GAPS build [after]` | anyone | a listing of all the gaps of the first 1,000 decisions after that name that have any: the decision's name, and the condition's line from SHOW |
@@ -83,6 +84,13 @@ A request is one line of printable ASCII words, and the reply is `OK …` or `ER
 
 **Among runs that were saved before this server had WITHDRAW, only an evaluation's first passed reporter counts as having reported it.** If you withdraw that run, the evaluation is gone until a newer run reports it.
 
+**Recalling** withdraws a rig's standing runs that ended at or after `since`, in every unsigned build. Each gets its own `withdrew` entry, all with the same time, and the recall is saved whole or not at all.
+- `rig` is a name as RUNS gives it, even one that isn't ASCII, and needn't still be in the tokens file. It's `missing` if no saved run has that name.
+- `since` is a UTC time such as `2027-01-07T08:00:00Z` or `2027-01-07T08:00:00.250Z`. One that's copied from a run's `ended=` includes that run.
+- Failed and already withdrawn runs are passed over, so the reply may be `OK 0`. More than 10,000 to withdraw is `quota`, and nothing is saved, so work back from a later time.
+- **Runs in a signed build are passed over too, and the reply doesn't mention them.** A signed build never changes, so look in its RUNS to see whether it rests on that rig.
+- **A recall doesn't bar the rig.** A run that ends afterwards counts as usual, even if it was already open.
+
 **Justifying** a condition records why it needs no pair, and is a `conflict` if it has one. While it has none, SHOW gives `justified by=NAME REASON` from its latest justification, and no suggestion. It never counts as covered. A *gap* is a condition that's neither covered nor justified.
 
 **Signing** closes a build that has no gaps, for good. DECISION, BEGIN, END, WITHDRAW, JUSTIFY and SIGN then get `signed`, and an END's run is discarded. SIGN may get `conflict` if the build changes while it's being checked, so send it again.
@@ -100,6 +108,8 @@ A request is one line of printable ASCII words, and the reply is `OK …` or `ER
 A decision can have any number of evaluations. SHOW, COVERAGE, GAPS, JUSTIFY and SIGN search them each time, which takes about 0.1 s for 65,000 different ones, and 2 to 7 s for a million. If an expression repeats many names and skips them in unrelated ways, the search can still compare most pairs: one that was built for that took 6 s with 65,000 evaluations, and 80 s with 260,000. Rigs are served meanwhile. But if a run that reports JUSTIFY's decision is saved during its search, it searches again, and other saves wait for that.
 
 Reruns don't slow a query, unless they're withdrawn. After 500 runs of the same 2,000 reports COVERAGE takes 1 ms, or 0.12 s if the first 499 are withdrawn.
+
+RECALL reads every saved run, and other saves wait for it. Among a million runs, it takes 0.03 s to find none, and under 0.2 s to withdraw 10,000.
 
 **Memory.** Every passed run's reports are kept, so those 500 runs take about 20 MB, and 50 MB of disk. A query needs up to 200 bytes for each evaluation of its largest decision, and room for its reply, which for GAPS can be over 30 MB. An open run needs up to 20 MB. If the server hasn't that much to spare, it resets that connection.
 
@@ -132,6 +142,13 @@ Reruns don't slow a query, unless they're withdrawn. After 500 runs of the same 
 - GAPS finds lines for a decision exactly when it has a gap. What they say, and the pages, are only tested.
 - WITHDRAW, JUSTIFY and SIGN each add one entry to the end of their build's log, which says what was done, and change no other build.
 - JUSTIFY's search refuses a covered condition. That it accepts an uncovered one, and notices a pair that's saved during the search, is only tested.
+
+**Recalling**
+- A recall never withdraws another rig's run, or one that ended before `since`.
+- It withdraws all of that rig's standing runs from `since` on in unsigned builds, and no others, and lists each once, by build and then by run number.
+- Each gets a new `withdrew` entry in its own build's log, with the same reason, reviewer and time, and nothing else changes. The order of the entries' numbers, and the reply's text, are only tested.
+- It's `missing` exactly when no saved run has that rig's name. Otherwise it's refused exactly when there are over 10,000 runs to withdraw. A refused recall changes nothing.
+- Reading `since`, and that a recall is saved whole or not at all when the server is killed, are only tested.
 
 **Where the proofs stop.** They take an expression to be whatever the parser makes of the saved text, and assume that the store's tables work as documented, and hold only what this server's commands saved. They say nothing of a call that panics. They don't follow a run from one request to the next, so each new piece of evidence is checked against its expression again at run time, and a run that fails that check isn't saved.
 
