@@ -120,36 +120,37 @@ RECALL reads every saved run, and other saves wait for it. Among a million runs,
 
 **Saving**
 - An upload is accepted only if its build then has that expression, with the same conditions. That a good one is accepted is only tested.
-- Unless its build is signed, a run is never refused for what it holds or what's already saved, though a full or failed disk, or a lack of memory, can stop it. That the store has room in one change for the largest run is only tested.
-- Saving a failed run leaves the evidence as it was. Saving a passed run records it as a reporter of each of its reports, in its own build, and of nothing else.
+- No quota or earlier run makes END refuse a run of an unsigned build. But END checks each new piece of evidence against its expression again, and saves nothing if one doesn't fit. That good reports pass this check, and that the largest run can be saved, are only tested. A full or failed disk, or a lack of memory, can also stop it.
+- A failed run adds no evidence. A passed run counts for each of its own reports, in its own build, and for nothing else.
 - No command changes or removes a decision, a run, a report or a log entry, or undoes a withdrawal or a signature. Each report is saved along with a passing run of its own build.
-- Looking up a decision's evidence gives just what that build's standing runs reported, oldest first.
+- A decision's evidence is just what that build's standing runs reported, oldest first. Runs that were saved before WITHDRAW existed have the limit that's given above.
 
 **Reviewing**
-- SHOW has a line for each condition, and says `covered` exactly when two evaluations in the evidence differ in that condition and the outcome, and agree on every other condition that both evaluated. The pair that it picks is such a pair. The count of a decision's covered conditions follows the same rule.
-- SHOW says `justified` exactly when a condition has a justification and no pair, and the count of those follows the same rule. Whose reason it shows is only tested.
-- Such a pair of checked reports shows a real effect: with all the other conditions held fixed, that condition alone changes the decision.
+- SHOW has a line for each condition, and says `covered` exactly when two evaluations in the evidence differ in that condition and the outcome, and agree on every other condition that both evaluated. The pair that it picks is such a pair.
+- SHOW says `justified` exactly when a condition has a justification and no pair. Whose reason it shows is only tested.
+- A pair of accepted reports that covers a condition shows a real effect: with all the other conditions held fixed, that condition alone changes the decision.
 - SHOW writes both halves of a pair, and cites each that's evidence by the earliest standing run that reported it, and that run's test.
 - Once a condition is covered, SHOW picks the same pair for it, whatever commands come later, until a run that it cites is withdrawn.
 - SHOW says `uncovered impossible` only of a condition that can never change the decision. That the search doesn't give up too soon is only tested.
-- The expression can produce a suggested pair, and once both halves are evidence, its condition is covered. An evaluation is marked `needed` exactly when it isn't evidence.
-- The search for each suggestion is given the evidence and all the earlier suggestions. That it reuses one of them when it can is only tested.
+- The expression can produce a suggested pair, and once both halves are evidence, its condition is covered. An evaluation is marked `needed` exactly when it isn't evidence. That a suggestion reuses evidence or an earlier suggestion when it can is only tested.
+- A decision's covered and justified conditions are counted by the same rules as SHOW's. That COVERAGE prints those counts unchanged, and adds them up right, is only tested.
 
 **Signing off**
 - WITHDRAW is accepted exactly for a standing run of an unsigned build. That run then counts for nothing, and every other run's reports count as before.
 - SIGN's check passes an unsigned build exactly when it has no gaps. A build has none when it's signed, whatever was saved during the check. The number in `ERR gaps`, and that SIGN gets `conflict` only if its own build changed, are only tested.
 - No command changes anything that's saved about a signed build. That its listings depend on nothing else is only tested.
-- GAPS finds lines for a decision exactly when it has a gap. What they say, and the pages, are only tested.
-- WITHDRAW, JUSTIFY and SIGN each add one entry to the end of their build's log, which says what was done, and change no other build.
-- JUSTIFY's search refuses a covered condition. That it accepts an uncovered one, and notices a pair that's saved during the search, is only tested.
+- GAPS finds at least one line for a decision exactly when it has a gap. That each gap gets a line, what the lines say, and the pages are only tested.
+- An accepted WITHDRAW, JUSTIFY or SIGN adds one entry to the end of its build's log, which says what was done, and changes no other build.
+- JUSTIFY refuses a condition that was covered when it began to check. That it accepts an uncovered one, and notices a pair that's saved during the check, is only tested.
 
 **Recalling**
 - A recall never withdraws another rig's run, or one that ended before `since`.
 - It withdraws all of that rig's standing runs from `since` on in unsigned builds, and no others, and lists each once, by build and then by run number.
 - Each gets a new `withdrew` entry in its own build's log, with the same reason, reviewer and time, and nothing else changes. The order of the entries' numbers, and the reply's text, are only tested.
 - It's `missing` exactly when no saved run has that rig's name. Otherwise it's refused exactly when there are over 10,000 runs to withdraw. A refused recall changes nothing.
-- Reading `since`, and that a recall is saved whole or not at all when the server is killed, are only tested.
+- These rules go by the rig's name and the time that were saved with each run. That END saves the right name and time is only tested.
+- Reading `since`, and that a recall is saved whole or not at all when the server is killed, are only tested too.
 
-**Where the proofs stop.** They take an expression to be whatever the parser makes of the saved text, and assume that the store's tables work as documented, and hold only what this server's commands saved. They say nothing of a call that panics. They don't follow a run from one request to the next, so each new piece of evidence is checked against its expression again at run time, and a run that fails that check isn't saved.
+**Where the proofs stop.** They take an expression to be whatever the parser makes of the saved text, and assume that the store's tables work as documented, and hold only what this server's commands saved. They say nothing of a request that crashes partway (a panic). They don't follow a run from one request to the next, which is why END checks its evidence again.
 
-The rest is only tested: reading expressions and requests, that each command calls the functions above with the right values, the letters that an evaluation is written with, COVERAGE's lines and totals, the other replies, sign-in and roles, the limits and timeouts, that the search for pairs ends and is quick, that older data opens, and that what was confirmed survives a crash or a power failure. One test sends generated runs and reviews to the whole server, and compares what reviewers see with a plain model.
+The rest is only tested: reading expressions and requests, that each command hands the right values to the proved code, the letters that an evaluation is written with, the other replies, sign-in and roles, the limits and timeouts, that the search for pairs ends and is quick, that older data opens, and that what was confirmed survives a crash or a power failure. One test sends generated runs and reviews to the whole server, and compares what reviewers see with a plain model.
