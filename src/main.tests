@@ -756,12 +756,22 @@ test "a recall leaves a signed build alone, and withdraws the rig's other runs" 
 // What the last version without WITHDRAW saved for `with_firmware`'s decisions and runs.
 const data_before_review = embed "before_review/"
 
-test "older data gives the same answers, and knows only each evaluation's first reporter" {
-  paths = data_before_review.map(((name, _)) => "data/{name}")
+// What the last version without RETRACT saved for two builds with the same runs and reviews, of
+// which `shipped` was then signed and `draft` wasn't.
+const data_before_retract = embed "before_retract/"
+
+fn with_data(saved: [(Str, [u8])], scenario: fn()) {
+  paths = saved.map(((name, _)) => "data/{name}")
   var files: List<(Str, [u8])> = [("tokens", tokens)]
-  for at, (_, contents) in data_before_review { files.push((paths[at], contents)) }
+  for at, (_, contents) in saved { files.push((paths[at], contents)) }
   scenarios.run(main, settings: arguments, files: files, () => {
     for connection in ["reviewer", "rig"] { sign_in(connection) }
+    scenario()
+  })
+}
+
+test "older data gives the same answers, and knows only each evaluation's first reporter" {
+  with_data(data_before_review, () => {
     expect send("reviewer", "COVERAGE fw\nSHOW fw pace\nRUNS fw\nLOG fw") == """
       OK 3
       fw 3/4
@@ -786,6 +796,28 @@ test "older data gives the same answers, and knows only each evaluation's first 
     // Older runs can be recalled too, and these all ended in the same millisecond.
     expect send("reviewer", "WITHDRAW fw 5 why\nRECALL bench 2027-01-07T22:06:19.590Z why")
       == "OK 2\nOK 2\nfw 3 entry=3\nfw 4 entry=4"
+  })
+}
+
+test "a build that an older version signed over a rejected report stays as it was" {
+  with_data(data_before_retract, () => {
+    expect send("reviewer", "SIGN shipped") == "ERR signed shipped has been signed"
+    expect send("reviewer", "COVERAGE shipped\nSHOW shipped pace\nRUNS shipped\nLOG shipped") == """
+      OK 2
+      shipped 1/2 justified=1 signed
+      pace 1/2 justified=1
+      OK 3
+      due && !sensed
+      due covered F- F run=1 test=brady / TF T run=1 test=brady
+      sensed justified by=astrid no sensing
+      OK 2
+      1 passed test=brady rig=bench accepted=2 rejected=1 ended=2027-01-08T02:18:11.192Z
+      2 withdrawn test=sense rig=bench accepted=1 rejected=0 ended=2027-01-08T02:18:11.193Z
+      OK 3
+      1 withdrew 2 by=astrid at=2027-01-08T02:18:11.193Z loose probe
+      2 justified pace sensed by=astrid at=2027-01-08T02:18:11.193Z no sensing
+      3 signed by=astrid at=2027-01-08T02:18:11.194Z
+      """
   })
 }
 
