@@ -355,6 +355,25 @@ test "a reason is trimmed, and has 1 to 500 characters" {
   })
 }
 
+test "a reason can be written in Swedish" {
+  with_firmware(() => {
+    longest = "å".repeat(500)
+    expect send("reviewer", "WITHDRAW fw 1 lös kontakt") == "OK 1"
+    expect send("reviewer", "JUSTIFY fw pace due {longest}") == "OK 2"
+    expect send("reviewer", "RECALL bench {long_ago} felkalibrerad bänk").starts_with("OK 2\n")
+    cut_power_and_restart()
+
+    expect status_of("fw", "due") == "justified by=astrid {longest}"
+    expect log_without_times("LOG fw") == [
+      "OK 4",
+      "1 withdrew 1 by=astrid at=TIME lös kontakt",
+      "2 justified pace due by=astrid at=TIME {longest}",
+      "3 withdrew 3 by=astrid at=TIME felkalibrerad bänk",
+      "4 withdrew 4 by=astrid at=TIME felkalibrerad bänk",
+    ]
+  })
+}
+
 test "each build has its own log, which anyone can read from where the last page ended" {
   with_firmware(() => {
     expect run_test("rig", "fw2", "t", ["TF T", "TT F"], "passed") == "OK 1"
