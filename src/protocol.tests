@@ -1,3 +1,5 @@
+import ./characters { has_control_code, many_characters }
+
 // A run of spaces and tabs.
 data Gap { first_is_tab: Bool, others: List<Bool> }
 
@@ -55,4 +57,56 @@ test "only a recall's rig can have letters outside ASCII" {
     "BEGIN bänk t",
   )
   expect parse(line) fails Rejection { reason: :syntax, .. }
+}
+
+// ## Reasons
+
+// What comes before the reason, in each request that has one.
+const reason_heads = ["WITHDRAW v 1", "RECALL bänk 2027-01-07T08:00:00Z", "JUSTIFY v d a"]
+
+// Returns the reason as it would be saved, or none if the request is a syntax error.
+fn reason_taken(head: Str, sent: [u8]) -> Text? {
+  request = parse(concat([head, " ", sent])) catch Rejection { reason: :syntax, .. } { return none }
+  match request {
+    :withdraw(_, _, reason) | :recall(_, _, reason) | :justify(_, _, _, reason) => reason
+    else => panic("{head} has no reason")
+  }
+}
+
+test "a reason takes any character but a control code, at its ends too" {
+  head = each(reason_heads)
+  for c in many_characters() {
+    for sent in ["a{c}b", "{c}a", "a{c}"] {
+      kept = sent.trim_chars(ascii_set(" \t"))
+      expect reason_taken(head, sent) == if has_control_code(sent) { none } else { kept }
+    }
+  }
+}
+
+test "a reason is kept byte for byte, or else refused" (text: Text, stray: List<u8>) {
+  head = each(reason_heads)
+  for sent in [copy text.bytes, concat([text, stray]), concat([stray, text])] {
+    trimmed = sent.trim_chars(ascii_set(" \t")).utf8()
+    is_good = trimmed is some(kept) and 1 <= kept.char_count() <= 500 and not has_control_code(kept)
+    expect reason_taken(head, sent) == if is_good { trimmed } else { none }
+  }
+}
+
+test "a reason's limit counts code points, however many bytes they take" {
+  head = each(reason_heads)
+  longest = each(
+    "a".repeat(500),
+    "å".repeat(500),
+    "€".repeat(500),
+    "🫀".repeat(500),
+    "a\u{30a}".repeat(250),
+  )
+  expect reason_taken(head, longest) == longest
+  expect reason_taken(head, "{longest}a") is none
+}
+
+test "a reason that isn't UTF-8 is refused" {
+  // Latin-1's å, a stray continuation, an overlong ESC, a surrogate, and U+110000.
+  bad: List<u8> = each([0xe5], [0x9b], [0xc0, 0x9b], [0xed, 0xa0, 0x80], [0xf4, 0x90, 0x80, 0x80])
+  expect reason_taken(each(reason_heads), concat(["a", bad])) is none
 }
