@@ -35,6 +35,7 @@
 - A run that never ended isn't listed. Nor is one whose build was signed while it was open: its reports are answered as usual, and its END gets `signed`, whatever the verdict.
 - SIGN answers `conflict` if it found no gaps, but its build gained a decision, a run or a log entry while it was looking. Send it again.
 - A request that's wrong in itself gets `syntax`, `denied`, `order` or `expression`, even on a signed build. `signed` comes ahead of `missing` and `conflict`.
+- A reason isn't normalized, so an `å` that's sent as `a` and a combining ring counts as two. A no-break space is a character like any other, and isn't trimmed.
 - RECALL's limit of 10,000 counts only the runs that it would withdraw. Any saved run makes its rig's name known, even one that failed, was withdrawn or is in a signed build.
 - RECALL goes by each run's saved `ended=` time, even if the clock has been set back and a later run has an earlier time.
 - RECALL takes any rig's name that the tokens file allows, even one that's over 128 bytes or isn't ASCII, such as `bänk-7`. It has to match byte for byte.

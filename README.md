@@ -51,7 +51,7 @@ Each client has its own connection, as from `nc 127.0.0.1 7400`. Its lines are m
     OK 2
 
 ## The protocol
-A request is one line of printable ASCII words, apart from a rig's name in RECALL, and the reply is `OK …` or `ERR reason detail`. A listing is `OK n` and then n lines. A client may send requests ahead, as long as it keeps reading the replies.
+A request is one line of printable ASCII words, apart from a reason and a rig's name in RECALL, and the reply is `OK …` or `ERR reason detail`. A listing is `OK n` and then n lines. A client may send requests ahead, as long as it keeps reading the replies.
 
 | Request | Who | Reply |
 |-|-|-|
@@ -95,7 +95,7 @@ A request is one line of printable ASCII words, apart from a rig's name in RECAL
 
 **Signing** closes a build that has no gaps, for good. DECISION, BEGIN, END, WITHDRAW, JUSTIFY and SIGN then get `signed`, and an END's run is discarded. SIGN may get `conflict` if the build changes while it's being checked, so send it again.
 
-**A log** is numbered from 1 in each build. A reason is the rest of its request's line, trimmed, and has 1 to 500 characters.
+**A log** is numbered from 1 in each build. A reason is the rest of its request's line, without the spaces and tabs at its ends. It's 1 to 500 code points of UTF-8, and is shown byte for byte. It can't hold a *control code*: U+0000 to U+001F apart from tab, U+007F to U+009F, U+2028 to U+202E, or U+2066 to U+2069.
 
     N withdrew RUN by=NAME at=TIME REASON
     N justified DECISION CONDITION by=NAME at=TIME REASON

@@ -8,6 +8,7 @@ pub fn has_control_code(text: Str) -> Bool {
 
 // Every character up to well past the last control code, and then a sample of the longer ones.
 pub fn many_characters() -> List<Char> {
-  (List.filled_by(0x2200, i => i) + List.filled_by(1000, i => 0x10ffff - i * 1105))
-    .filter_map(code => Char.of(u32(code)))
+  (List.filled_by(0x2200, i => i) + List.filled_by(1000, i => 0x10ffff - i * 1105)).filter_map(
+    code => Char.of(u32(code))
+  )
 }

@@ -1,7 +1,10 @@
 // The requests, and how each is written as a line.
 import time
+import ./control_codes { is_control_code }
 import ./rejection { Rejection }
 import ./state { EntryNumber, Name, Reason, RunNumber, Verdict }
+
+const blanks = ascii_set(" \t")
 
 pub type Request =
   | decision(build: Name, name: Name, source: Text)
@@ -31,8 +34,9 @@ pub fn parse_auth(line: [u8]) -> Text fails Rejection {
 }
 
 pub fn parse(line: [u8]) -> Request fails Rejection {
-  text = printable(line)
-    else printable_but_for_rig(line)
+  (head, reason) = cut_reason(line)
+  text = printable(head)
+    else printable_but_for_rig(head)
     else fail Rejection(:syntax, "a request is printable ASCII")
   words = text.words().list()
   match words {
@@ -42,19 +46,11 @@ pub fn parse(line: [u8]) -> Request fails Rejection {
     ["EVAL", decision, values, outcome] => :report(parse_name(decision), values, outcome)
     ["END", "passed"] => :end(:passed)
     ["END", "failed"] => :end(:failed)
-    ["WITHDRAW", build, run, ..] => :withdraw(
-      parse_name(build),
-      parse_run_number(run),
-      parse_reason(text_after(text, words[..3])),
-    )
-    ["RECALL", rig, since, ..] =>
-      :recall(rig, parse_time(since), parse_reason(text_after(text, words[..3])))
-    ["JUSTIFY", build, decision, condition, ..] => :justify(
-      parse_name(build),
-      parse_name(decision),
-      condition,
-      parse_reason(text_after(text, words[..4])),
-    )
+    ["WITHDRAW", build, run] =>
+      :withdraw(parse_name(build), parse_run_number(run), parse_reason(reason))
+    ["RECALL", rig, since] => :recall(rig, parse_time(since), parse_reason(reason))
+    ["JUSTIFY", build, decision, condition] =>
+      :justify(parse_name(build), parse_name(decision), condition, parse_reason(reason))
     ["SIGN", build] => :sign(parse_name(build))
     ["BUILDS"] => :query(:builds(none))
     ["BUILDS", after] => :query(:builds(parse_name(after)))
@@ -69,6 +65,24 @@ pub fn parse(line: [u8]) -> Request fails Rejection {
     ["PING"] => :ping
     else => fail Rejection(:syntax, "unknown command, or the wrong arguments")
   }
+}
+
+// A reason needn't be ASCII, so it's cut from its line before the rest is read. It's empty for a
+// command that has none.
+fn cut_reason(line: [u8]) -> ([u8], [u8]) {
+  words_before = match line.words().first() {
+    some("WITHDRAW" | "RECALL") => 3
+    some("JUSTIFY") => 4
+    else => return (line, [])
+  }
+
+  var end = 0
+  for _ in 0..words_before {
+    start = line.skip(end, blanks)
+    end = start + (line[start..].find_in(blanks) else return (line, []))
+  }
+
+  (line[..end], line[end..].trim_chars(blanks))
 }
 
 // What one client sends is shown to others, so it mustn't hold a terminal's control codes.
@@ -115,7 +129,9 @@ fn parse_time(word: Str) -> Moment {
   fail Rejection(:syntax, "expected a UTC time such as 2027-01-07T08:00:00Z")
 }
 
-fn parse_reason(text: Str) -> Reason {
+fn parse_reason(sent: [u8]) -> Reason {
+  text = sent.utf8() else fail Rejection(:syntax, "a reason is UTF-8")
+  if text.chars.any(is_control_code) { fail Rejection(:syntax, "a reason has no control codes") }
   Reason.of(text)
-    else fail Rejection(:syntax, "a reason has 1 to {state.max_reason_size} characters")
+    else fail Rejection(:syntax, "a reason has 1 to {state.max_reason_chars} characters")
 }

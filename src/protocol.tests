@@ -47,14 +47,19 @@ test "a time in any other form is refused" {
   expect parse("RECALL bench {since} why") fails Rejection { reason: :syntax, .. }
 }
 
-test "only a recall's rig can have letters outside ASCII" {
+test "apart from a reason, only a recall's rig can have letters outside ASCII" {
   line = each(
-    "RECALL bänk 2027-01-07T08:00:00Z lös",
-    "RECALL bänk 2027-01-07T08:00:00Z bänk",
     "RECALL bänk 2027-01-07T08:00:00Z \u{1b}[2J",
     "RECALL bänk\u{1b} 2027-01-07T08:00:00Z why",
     "RECALL bänk\r2027-01-07T08:00:00Z why",
     "BEGIN bänk t",
+    "COVERAGE bänk",
+    "DECISION v d lös",
+    "WITHDRAW bänk 1 why",
+    "WITHDRAW v 1\u{a0}why not",
+    "WITHDRAW v 1\rwhy not",
+    "JUSTIFY v lös a why",
+    "JUSTIFY v d lös why",
   )
   expect parse(line) fails Rejection { reason: :syntax, .. }
 }

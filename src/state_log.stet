@@ -1,10 +1,10 @@
 // Each build's log of what its reviewers did, and the changes that add to it.
 part of state
 
-pub const max_reason_size = 500
+pub const max_reason_chars = 500
 const max_runs_per_recall = 10_000
 
-pub type Reason = Text where 1 <= it.size <= max_reason_size
+pub type Reason = Text where 1 <= it.char_count() <= max_reason_chars
 
 // Each build's log entries are numbered from 1.
 pub type EntryNumber = Int
