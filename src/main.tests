@@ -746,6 +746,13 @@ test "a rig is missing until it has a saved run, even a failed one" {
   })
 }
 
+test "an unknown rig's name isn't sent back with a control code in it" {
+  with_server(() => {
+    expect send("reviewer", "RECALL x\u{9b}2J {long_ago} drift\nPING")
+      == "ERR missing no run came from x\u{fffd}2J\nOK"
+  })
+}
+
 test "a rig can be recalled by any name that the tokens file can give it" {
   name = each("bänk-7", "r".repeat(255))
   listed = "{tokens}\n{name} 2 odd-0123456789abcdef"
