@@ -1,4 +1,5 @@
 // Why a request was refused. The client gets "ERR", the reason's name and the detail.
+import ./control_codes { is_control_code }
 
 // A client may send lines without waiting for replies. If the connection stayed open after a lost
 // or garbled END, the next test's reports and verdict would be taken for this one's.
@@ -21,4 +22,9 @@ pub data Rejection { reason: Reason, detail: Text }
 
 pub fn Rejection.new(reason: Reason, detail: Str) -> Rejection { Rejection { reason, detail } }
 
-pub fn Rejection.reply(self) -> Text { "ERR {@reason.name} {@detail}" }
+pub fn Rejection.reply(self) -> Text {
+  // A detail may quote anything that a client sent.
+  claim not result.chars.any(is_control_code)
+
+  "ERR {@reason.name} {@detail}"
+}
