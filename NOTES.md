@@ -15,6 +15,7 @@
 9. A confirmed log entry is never lost or changed, and affects only its own build.
 10. A recall never withdraws another rig's run, or one that ended before `since`.
 11. A recall is saved whole or not at all, even if the server is killed.
+12. No control code that a client sends is ever sent back, to it or to anyone else.
 
 ## Other rules
 - A name that appears twice in a decision is one condition, so `a && b || !a && c` has three.

@@ -101,7 +101,7 @@ A request is one line of printable ASCII words, apart from a reason and a rig's 
     N justified DECISION CONDITION by=NAME at=TIME REASON
     N signed by=NAME at=TIME
 
-**An error** of `syntax`, `denied`, `order` or `down` closes the connection. The others are `expression`, `conflict`, `missing`, `values`, `contradiction`, `quota`, `gaps` and `signed`.
+**An error** of `syntax`, `denied`, `order` or `down` closes the connection. The others are `expression`, `conflict`, `missing`, `values`, `contradiction`, `quota`, `gaps` and `signed`. If an error quotes a control code, it shows U+FFFD in its place.
 
 **Limits.** A line has 8,192 bytes, and the name of a build, a decision or a test 128. An expression has 64 conditions, which appear 256 times in all, each inside at most 1,024 `(` and `!` together. A build has 100,000 decisions. A run has 100,000 different reports, and any number of repeats.
 

@@ -4,3 +4,15 @@
 pub fn is_control_code(c: Char) -> Bool {
   c != '\t' and Int(c) is 0x00..=0x1f | 0x7f..=0x9f | 0x2028..=0x202e | 0x2066..=0x2069
 }
+
+// Puts the replacement character in place of each.
+pub fn without_control_codes(text: Str) -> Text {
+  var shown = ""
+  for c in text.chars {
+    invariant not shown.chars.any(is_control_code)
+
+    shown.push_char(if is_control_code(c) { '\u{fffd}' } else { c })
+  }
+
+  shown
+}

@@ -1,5 +1,5 @@
 // Why a request was refused. The client gets "ERR", the reason's name and the detail.
-import ./control_codes { is_control_code }
+import ./control_codes { is_control_code, without_control_codes }
 
 // A client may send lines without waiting for replies. If the connection stayed open after a lost
 // or garbled END, the next test's reports and verdict would be taken for this one's.
@@ -26,5 +26,5 @@ pub fn Rejection.reply(self) -> Text {
   // A detail may quote anything that a client sent.
   claim not result.chars.any(is_control_code)
 
-  "ERR {@reason.name} {@detail}"
+  without_control_codes("ERR {@reason.name} {@detail}")
 }
