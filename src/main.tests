@@ -472,6 +472,59 @@ fn send_to_slow_disk(connection: Str, request: Str) {
   expect write_bytes(connection, "{request}\n", 200ms).bytes().is_empty()
 }
 
+// ## Retracting
+
+test "a retracted justification leaves a gap again, until the condition is justified anew" {
+  with_firmware(() => {
+    unjustified = listings_of("fw")[..5]  // All but the log.
+    expect send("reviewer", "JUSTIFY fw safe b dead code\nJUSTIFY fw safe b sorry") == "OK 1\nOK 2"
+    expect send("bo", "RETRACT fw safe b fel beslut") == "OK 3"
+    expect listings_of("fw")[..5] == unjustified
+    expect send("reviewer", "SIGN fw") == "ERR gaps 1"
+    expect log_without_times("LOG fw") == [
+      "OK 3",
+      "1 justified safe b by=astrid at=TIME dead code",
+      "2 justified safe b by=astrid at=TIME sorry",
+      "3 retracted safe b by=bo at=TIME fel beslut",
+    ]
+
+    expect send("bo", "JUSTIFY fw safe b defensive") == "OK 4"
+    expect send("reviewer", "SHOW fw safe").ends_with("\nb justified by=bo defensive")
+  })
+}
+
+test "a justification that's retracted while it's covered doesn't come back with a withdrawal" {
+  with_firmware(() => {
+    justify_firmware()
+    expect run_test("rig", "fw", "idle", ["F- F"], "passed") == "OK 5"
+    expect send("reviewer", "RETRACT fw pace due now tested") == "OK 5"
+    expect status_of("fw", "due").starts_with("covered ")
+    expect send("reviewer", "WITHDRAW fw 5 wrong image") == "OK 6"
+    expect status_of("fw", "due") == "uncovered F- F needed / TF T run=3 test=rest"
+    expect send("ci", "COVERAGE fw") == "OK 3\nfw 2/4 justified=1\npace 1/2\nsafe 1/2 justified=1"
+  })
+}
+
+test "only a justification can be retracted, and only once" {
+  with_firmware(() => {
+    justify_firmware()
+    expect send("reviewer", "RETRACT fw pace due why") == "OK 5"
+    for (request, reply) in [
+      ("RETRACT fw pace due again", "ERR conflict due has no justification"),
+      ("RETRACT fw pace sensed never", "ERR conflict sensed has no justification"),
+      ("RETRACT fw2 safe b elsewhere", "ERR conflict b has no justification"),
+      ("RETRACT fw pace b typo", "ERR missing pace has no condition b"),
+      ("RETRACT fw d b typo", "ERR missing fw has no decision d"),
+      ("RETRACT nope safe b typo", "ERR missing nope has no decision safe"),
+      ("RETRACT fw safe b", "ERR syntax a reason has 1 to 500 characters"),
+    ] {
+      expect send("bo", request) == reply
+    }
+
+    expect send("reviewer", "LOG fw 5\nLOG fw2") == "OK 0\nOK 0"
+  })
+}
+
 // ## Gaps
 
 test "gaps are the conditions that are neither covered nor justified" {
