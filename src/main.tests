@@ -922,7 +922,7 @@ type Benches = List<Bench> where it.size <= 12
 
 // What a reviewer does to that build after the run. Each number picks one of the choices. A recall
 // begins at the time of one of that build's runs.
-type Review = withdraw(u8) | recall(Rig, u8) | justify(u8) | sign
+type Review = withdraw(u8) | recall(Rig, u8) | justify(u8) | retract(u8) | sign
 
 const labels: List<Text> = ["a", "b", "c"]
 
@@ -992,6 +992,7 @@ fn review_on_both(
       reason = "reason {saved.entries}"
       ("JUSTIFY {build.name} pace {labels[pick % 3]} {reason}", saved.justify(pick % 3, reason))
     }
+    :retract(pick) => ("RETRACT {build.name} pace {labels[pick % 3]} why", saved.retract(pick % 3))
     :sign => ("SIGN {build.name}", saved.sign())
   }
 

@@ -35,7 +35,7 @@ pub fn is_pair(first: Str, second: Str, chosen: Size) -> Bool {
 // `reports` has the accepted ones.
 pub data Run { reports: List<Text>, has_passed: Bool, rig: Text, ended: Moment }
 
-// `reasons` has each condition's latest justification.
+// `reasons` has each condition's latest justification, unless that was retracted.
 pub data Saved {
   runs: List<Run> = [],
   reasons: Map<Size, Text> = Map(),
@@ -122,6 +122,12 @@ pub fn Saved.justify(edit self, chosen: Size, reason: Str) -> Text {
   if @is_signed { return "ERR signed" }
   if @is_covered(chosen) { return "ERR conflict" }
   @reasons[chosen] = reason
+  @log()
+}
+
+pub fn Saved.retract(edit self, chosen: Size) -> Text {
+  if @is_signed { return "ERR signed" }
+  if @reasons.swap_remove(chosen) is none { return "ERR conflict" }
   @log()
 }
 
