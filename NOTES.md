@@ -16,6 +16,7 @@
 10. A recall never withdraws another rig's run, or one that ended before `since`.
 11. A recall is saved whole or not at all, even if the server is killed.
 12. No control code that a client sends is ever sent back, to it or to anyone else.
+13. A retracted justification never counts again.
 
 ## Other rules
 - A name that appears twice in a decision is one condition, so `a && b || !a && c` has three.
@@ -30,7 +31,7 @@
 - A run stands if it passed and hasn't been withdrawn. Pairs, suggestions and counts are as if each withdrawn run had failed.
 - Among runs that were saved before WITHDRAW existed, only an evaluation's first passed reporter counts as having reported it.
 - The two halves of a pair may come from one run or from two. Each cites the earliest standing run that reported it. Once a condition is covered, its pair changes only when a run that it cites is withdrawn.
-- A gap is a condition that's neither covered nor justified. A justification can be replaced but not removed, and counts only while its condition is uncovered.
+- A gap is a condition that's neither covered nor justified. A justification counts only while its condition is uncovered. Any reviewer can replace or retract it, and retracting doesn't bring back one that it replaced.
 - A justified condition gets no suggestion, so the other conditions' suggestions don't build on one for it.
 - A suggestion reuses an evaluation from the evidence, or from an earlier condition's suggestion, if one can be half of its pair. That search stops after 10,000 steps, so with a lot of evidence it may ask for two new evaluations where one would do.
 - A run that never ended isn't listed. Nor is one whose build was signed while it was open: its reports are answered as usual, and its END gets `signed`, whatever the verdict.

@@ -1,5 +1,5 @@
 # Decision Coverage Collector
-A TCP server that collects condition outcomes from firmware test benches. For each condition of each decision, it shows a pair of evaluations in which changing that condition changed the outcome (MC/DC), or suggests the combinations that would make such a pair. Reviewers can then withdraw faulty runs, recall a rig's runs, justify the conditions that need no pair, and sign the build.
+A TCP server that collects condition outcomes from firmware test benches. For each condition of each decision, it shows a pair of evaluations in which changing that condition changed the outcome (MC/DC), or suggests the combinations that would make such a pair. Reviewers can then withdraw faulty runs, recall a rig's runs, justify the conditions that need no pair, retract a mistaken justification, and sign the build.
 
 ## Running it
 Build it with `stet build`. Give each client a name, a role and a random token, and start it:
@@ -62,6 +62,7 @@ A request is one line of printable ASCII words, apart from a reason and a rig's 
 | `END passed` or `END failed` | a rig, in a run | `OK` and the run's number, once it's on disk |
 | `WITHDRAW build run reason` | a reviewer | `OK` and the number of its entry in the build's log, once it's on disk |
 | `JUSTIFY build decision condition reason` | a reviewer | the same |
+| `RETRACT build decision condition reason` | a reviewer | the same |
 | `SIGN build` | a reviewer | the same, or `ERR gaps` and how many the build has |
 | `RECALL rig since reason` | a reviewer | a listing of the runs that it withdrew, once it's on disk: `BUILD RUN entry=N`, in BUILDS's order and then by run number |
 | `COVERAGE build` | anyone | a listing of covered/all conditions, for the build and then for each decision. A line has `justified=K` if K isn't 0, and a signed build's ends with `signed` |
@@ -93,12 +94,15 @@ A request is one line of printable ASCII words, apart from a reason and a rig's 
 
 **Justifying** a condition records why it needs no pair, and is a `conflict` if it has one. While it has none, SHOW gives `justified by=NAME REASON` from its latest justification, and no suggestion. It never counts as covered. A *gap* is a condition that's neither covered nor justified.
 
-**Signing** closes a build that has no gaps, for good. DECISION, BEGIN, END, WITHDRAW, JUSTIFY and SIGN then get `signed`, and an END's run is discarded. SIGN may get `conflict` if the build changes while it's being checked, so send it again.
+**Retracting** a condition's justification leaves it as if it had never been justified, until it's justified again. That works while it's covered too, so that a later withdrawal doesn't bring the justification back. It's a `conflict` if there's none to retract.
+
+**Signing** closes a build that has no gaps, for good. DECISION, BEGIN, END, WITHDRAW, JUSTIFY, RETRACT and SIGN then get `signed`, and an END's run is discarded. SIGN may get `conflict` if the build changes while it's being checked, so send it again.
 
 **A log** is numbered from 1 in each build. A reason is the rest of its request's line, without the spaces and tabs at its ends. It's 1 to 500 code points of UTF-8, and is shown byte for byte. It can't hold a *control code*: U+0000 to U+001F apart from tab, U+007F to U+009F, U+2028 to U+202E, or U+2066 to U+2069.
 
     N withdrew RUN by=NAME at=TIME REASON
     N justified DECISION CONDITION by=NAME at=TIME REASON
+    N retracted DECISION CONDITION by=NAME at=TIME REASON
     N signed by=NAME at=TIME
 
 **An error** of `syntax`, `denied`, `order` or `down` closes the connection. The others are `expression`, `conflict`, `missing`, `values`, `contradiction`, `quota`, `gaps` and `signed`. If an error quotes a control code, it shows U+FFFD in its place.

@@ -587,6 +587,9 @@ test "a signed build refuses every change, even the END of a run that was open" 
       ("reviewer", "JUSTIFY fw safe b late"),
       ("reviewer", "JUSTIFY fw safe a late"),
       ("reviewer", "JUSTIFY fw typo b late"),
+      ("reviewer", "RETRACT fw safe b late"),
+      ("reviewer", "RETRACT fw safe a late"),
+      ("reviewer", "RETRACT fw typo b late"),
       ("reviewer", "SIGN fw"),
     ] {
       expect send(who, request) == "ERR signed fw has been signed"
@@ -630,6 +633,7 @@ test "a build isn't signed over a change that's still being saved, unless it's t
     conflict = "ERR conflict fw changed while it was being checked"
     (who, request, reply) = each(
       ("bo", "WITHDRAW fw 3 why", conflict),
+      ("bo", "RETRACT fw safe b why", conflict),
       ("bo", "RECALL bench 1970-01-01T00:00:00Z why", conflict),
       ("ci", "DECISION fw extra x", conflict),
       ("bo", "SIGN fw", "ERR signed fw has been signed"),
@@ -648,6 +652,7 @@ test "a signature that's still being saved already refuses changes" {
     (who, request) = each(
       ("bo", "WITHDRAW fw 3 why"),
       ("bo", "JUSTIFY fw safe b why"),
+      ("bo", "RETRACT fw safe b why"),
       ("ci", "DECISION fw extra x"),
       ("rig", "END passed"),
     )
@@ -900,6 +905,13 @@ test "a build that an older version signed over a rejected report stays as it wa
   })
 }
 
+test "a justification that an older version saved can be retracted" {
+  with_data(data_before_retract, () => {
+    expect send("reviewer", "RETRACT draft pace sensed fel beslut") == "OK 3"
+    expect send("reviewer", "COVERAGE draft") == "OK 2\ndraft 1/2\npace 1/2"
+  })
+}
+
 // ## Against a model
 
 // Each case is named for its connection.
@@ -1108,12 +1120,26 @@ test "whatever arrives with SIGN, a signed build has no gaps, and its log ends t
   })
 }
 
+test "of a signature and two retractions that arrive at once, just one is accepted" {
+  with_firmware(() => {
+    justify_firmware()
+    sign_in("bo-2")
+    retract = "RETRACT fw safe b why"
+    requests = [("reviewer", "SIGN fw"), ("bo", retract), ("bo-2", retract)]
+    replies = simulate(only: [], () => tasks.map(requests, ((who, request)) => send(who, request)))
+
+    expect replies.filter(reply => reply.starts_with("OK")) == ["OK 5"]
+    expect (send("ci", "GAPS fw") == "OK 0") == (replies[0] == "OK 5")
+  })
+}
+
 test "whatever fails, an entry is saved with its effect or not at all, and a confirmed one is kept" {
   with_firmware(() => {
     justify_firmware()
     (request, entry, effect) = each(
       ("WITHDRAW fw 4 why", "5 withdrew 4 by=bo at=TIME why", "4 withdrawn"),
       ("JUSTIFY fw safe b why", "5 justified safe b by=bo at=TIME why", "b justified by=bo why"),
+      ("RETRACT fw safe b why", "5 retracted safe b by=bo at=TIME why", "b uncovered impossible"),
       ("SIGN fw", "5 signed by=bo at=TIME", "justified=2 signed"),
     )
     earlier = send("ci", "LOG fw").lines().map(line => copy line)
@@ -1232,6 +1258,14 @@ test "a recall is confirmed without waiting for the next write" {
   })
 }
 
+test "a retraction is confirmed without waiting for the next write" {
+  with_firmware(() => {
+    justify_firmware()
+    scenarios.set_disk_fault(:slow(2s))
+    expect send("bo", "RETRACT fw safe b why\nRETRACT fw pace due why") == "OK 5"
+  })
+}
+
 // ## Connections
 
 test "a line that isn't a request closes the connection, and the lines after it aren't run" {
@@ -1277,7 +1311,7 @@ test "only an uploader adds decisions, and only a rig adds runs" {
 
 test "only a reviewer adds to a log" {
   with_firmware(() => {
-    request = each("WITHDRAW fw 1 why", "JUSTIFY fw safe b why", "SIGN fw")
+    request = each("WITHDRAW fw 1 why", "JUSTIFY fw safe b why", "RETRACT fw safe b why", "SIGN fw")
     expect send(each("rig", "ci"), request).starts_with("ERR denied")
     expect send("reviewer", "LOG fw") == "OK 0"
   })

@@ -14,6 +14,7 @@ pub type Request =
   | withdraw(build: Name, run: RunNumber, reason: Reason)
   | recall(rig: Text, since: Moment, reason: Reason)
   | justify(build: Name, decision: Name, condition: Text, reason: Reason)
+  | retract(build: Name, decision: Name, condition: Text, reason: Reason)
   | sign(build: Name)
   | query(Query)
   | ping
@@ -51,6 +52,8 @@ pub fn parse(line: [u8]) -> Request fails Rejection {
     ["RECALL", rig, since] => :recall(rig, parse_time(since), parse_reason(reason))
     ["JUSTIFY", build, decision, condition] =>
       :justify(parse_name(build), parse_name(decision), condition, parse_reason(reason))
+    ["RETRACT", build, decision, condition] =>
+      :retract(parse_name(build), parse_name(decision), condition, parse_reason(reason))
     ["SIGN", build] => :sign(parse_name(build))
     ["BUILDS"] => :query(:builds(none))
     ["BUILDS", after] => :query(:builds(parse_name(after)))
@@ -72,7 +75,7 @@ pub fn parse(line: [u8]) -> Request fails Rejection {
 fn cut_reason(line: [u8]) -> ([u8], [u8]) {
   words_before = match line.words().first() {
     some("WITHDRAW" | "RECALL") => 3
-    some("JUSTIFY") => 4
+    some("JUSTIFY" | "RETRACT") => 4
     else => return (line, [])
   }
 

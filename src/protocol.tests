@@ -60,6 +60,7 @@ test "apart from a reason, only a recall's rig can have letters outside ASCII" {
     "WITHDRAW v 1\rwhy not",
     "JUSTIFY v lös a why",
     "JUSTIFY v d lös why",
+    "RETRACT v d lös why",
   )
   expect parse(line) fails Rejection { reason: :syntax, .. }
 }
@@ -67,13 +68,19 @@ test "apart from a reason, only a recall's rig can have letters outside ASCII" {
 // ## Reasons
 
 // What comes before the reason, in each request that has one.
-const reason_heads = ["WITHDRAW v 1", "RECALL bänk 2027-01-07T08:00:00Z", "JUSTIFY v d a"]
+const reason_heads = [
+  "WITHDRAW v 1",
+  "RECALL bänk 2027-01-07T08:00:00Z",
+  "JUSTIFY v d a",
+  "RETRACT v d a",
+]
 
 // Returns the reason as it would be saved, or none if the request is a syntax error.
 fn reason_taken(head: Str, sent: [u8]) -> Text? {
   request = parse(concat([head, " ", sent])) catch Rejection { reason: :syntax, .. } { return none }
   match request {
-    :withdraw(_, _, reason) | :recall(_, _, reason) | :justify(_, _, _, reason) => reason
+    :withdraw(_, _, reason) | :recall(_, _, reason) => reason
+    :justify(_, _, _, reason) | :retract(_, _, _, reason) => reason
     else => panic("{head} has no reason")
   }
 }

@@ -39,6 +39,8 @@ fn log(saved: State, build: Name, after: EntryNumber) -> List<Text> {
       :withdrew(run, reason) => "{number} withdrew {run} {stamp} {reason}"
       :justified(name, condition, reason) =>
         "{number} justified {name} {condition} {stamp} {reason}"
+      :retracted(name, condition, reason) =>
+        "{number} retracted {name} {condition} {stamp} {reason}"
       :signed => "{number} signed {stamp}"
     }
   })

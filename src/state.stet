@@ -48,7 +48,7 @@ pub type State {
   log: store.Table<(Name, EntryNumber), Entry> = store.Table(),
   // The entry that withdrew a run. That run's reports are kept, and are passed over when read.
   withdrawals: store.Table<(Name, RunNumber), EntryNumber> = store.Table(),
-  // The latest entry that justified a condition, by build and decision.
+  // The latest entry that justified a condition, by build and decision. Retracting removes the row.
   justifications: store.Table<(Name, Name, Condition), EntryNumber> = store.Table(),
   // The entry that signed a build.
   signatures: store.Table<Name, EntryNumber> = store.Table(),
@@ -96,10 +96,10 @@ pub State is saved_state.Stored {
       before.withdrawals,
       (key, _, row) => is_new_entry(before, after, key.0, row),
     )
-      and after.justifications.all_changes(
-        before.justifications,
-        (key, _, row) => is_new_entry(before, after, key.0, row),
-      )
+      and after.justifications.all_changes(before.justifications, (key, _, row) => {
+        is_new_entry(before, after, key.0, row)
+          or (row is none and logs_retraction(before, after, key.0, key.1))
+      })
       and after.signatures.all_changes(
         before.signatures,
         (build, _, row) => is_new_entry(before, after, build, row),
@@ -127,6 +127,13 @@ fn is_new_passing_run(before: State, after: State, build: Name, number: RunNumbe
 
 fn is_new_entry(before: State, after: State, build: Name, row: EntryNumber?) -> Bool {
   row is some(number) and after.log.has((build, number)) and not before.log.has((build, number))
+}
+
+fn logs_retraction(before: State, after: State, build: Name, name: Name) -> Bool {
+  number = before.log.count_under(build) + 1
+  is_new_entry(before, after, build, number)
+    and after.log.get((build, number)) is some(Entry { action: :retracted(decision, ..), .. })
+    and decision == name
 }
 
 fn spares_signed_builds(before: State, after: State) -> Bool {

@@ -14,7 +14,10 @@ fn is_allowed(make_edit: fn(edit State)) -> Bool {
   for verdict in Verdict.all { _ = before.save_run(run, verdict, Moment.epoch()) }
   _ = before.justify(before.check_uncovered("v3", "d", "a"), "why", stamp)
   _ = before.sign(before.check_gap_free("v3"), stamp)
+  is_allowed_after(before, make_edit)
+}
 
+fn is_allowed_after(before: State, make_edit: fn(edit State)) -> Bool {
   var after = copy before, tx = saved_state.fake_tx("", Moment.epoch())
   make_edit(edit after)
   saved_state.run_rules(before, after, edit tx)
@@ -91,6 +94,29 @@ test "a run can't be withdrawn, a condition justified or a build signed without 
     number = state.add_entry("v2", :signed, stamp)
     state.signatures.put("v1", number)
   })
+}
+
+test "a justification is only removed along with a retraction's entry, and never put back" {
+  var justified = State {}
+  for build in ["v1", "v2"] { justified.add_decision(build, "d", Decision.parse("a")) }
+  first = justified.justify(justified.check_uncovered("v1", "d", "a"), "why", stamp)
+  for (build, action, is_fair) in [
+    ("v1", Action.retracted("d", "a", "why"), true),
+    ("v2", Action.retracted("d", "a", "why"), false),
+    ("v1", Action.retracted("e", "a", "why"), false),
+    ("v1", Action.justified("d", "a", "why"), false),
+  ] {
+    expect is_allowed_after(justified, state => {
+      state.justifications.remove(("v1", "d", 0))
+      _ = state.add_entry(build, action, stamp)
+    }) == is_fair
+  }
+
+  expect not is_allowed_after(justified, state => state.justifications.remove(("v1", "d", 0)))
+
+  var retracted = copy justified
+  _ = retracted.retract("v1", "d", "a", "why", stamp)
+  expect not is_allowed_after(retracted, state => state.justifications.put(("v1", "d", 0), first))
 }
 
 test "nothing can be added to a signed build" {

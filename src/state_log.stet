@@ -13,6 +13,7 @@ pub type Action =
   | withdrew(run: RunNumber, reason: Reason)
   | justified(decision: Name, condition: Text, reason: Reason)
   | signed
+  | retracted(decision: Name, condition: Text, reason: Reason)
 
 // Which reviewer made an entry, and when.
 pub data Stamp { reviewer: Text, at: Moment }
@@ -264,13 +265,17 @@ pub fn State.check_uncovered(self, build: Name, name: Name, label: Str) -> Uncov
   }
 
   @check_unsigned(build)
-  condition = @decision(build, name).conditions.find_where(known => known == label)
-    else fail Rejection(:missing, "{name} has no condition {label}")
+  condition = @find_condition(build, name, label)
   if find_pairs(@evaluations(build, name))[condition] is not none {
     fail Rejection(:conflict, "{label} is covered")
   }
 
   Uncovered { build, name, condition, label, reports: @report_count(build, name) }
+}
+
+fn State.find_condition(self, build: Name, name: Name, label: Str) -> Condition fails Rejection {
+  @decision(build, name).conditions.find_where(known => known == label)
+    else fail Rejection(:missing, "{name} has no condition {label}")
 }
 
 fn State.report_count(self, build: Name, name: Name) -> Int {
@@ -298,6 +303,23 @@ pub fn State.justify(edit self, checked: Uncovered, reason: Reason, stamp: Stamp
   number = @add_entry(build, :justified(name, label, reason), stamp)
   @justifications.put((build, name, condition), number)
   number
+}
+
+// It doesn't matter whether the condition is covered, so this needs no search.
+pub fn State.retract(
+  edit self,
+  build: Name,
+  name: Name,
+  label: Str,
+  reason: Reason,
+  stamp: Stamp,
+) -> EntryNumber fails Rejection {
+  @check_unsigned(build)
+  key = (build, name, @find_condition(build, name, label))
+  if not @justifications.has(key) { fail Rejection(:conflict, "{label} has no justification") }
+
+  @justifications.remove(key)
+  @add_entry(build, :retracted(name, label, reason), stamp)
 }
 
 // Returns the conditions that have a justification, whether or not they've been covered since.

@@ -45,8 +45,7 @@ fn serve_requests(edit connection: listener.Connection, take session: Session) {
     var is_write = false
     reply = {
       request = protocol.parse(line)
-      is_write =
-        request is :decision(..) | :end(_) | :withdraw(..) | :recall(..) | :justify(..) | :sign(_)
+      is_write = request is not :begin(..) | :report(..) | :query(_) | :ping
       session.respond(request)
     } catch e {
       match e {
@@ -114,6 +113,13 @@ fn Session.respond(edit self, request: Request) -> Text {
       checked = search(saved => saved.check_uncovered(build, name, condition))
       number = database.change(rules.no_caller(), (state, tx) => {
         state.justify(checked, reason, @stamp(tx.now))
+      })
+
+      "OK {number}"
+    }
+    :retract(build, name, condition, reason) => {
+      number = database.change(rules.no_caller(), (state, tx) => {
+        state.retract(build, name, condition, reason, @stamp(tx.now))
       })
 
       "OK {number}"
