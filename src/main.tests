@@ -567,6 +567,42 @@ test "a build with gaps isn't signed" {
   })
 }
 
+test "a build isn't signed while a standing run has rejected reports" {
+  with_server(() => {
+    _ = send("ci", "DECISION v1 pace a && b")
+    expect send("ci", "DECISION v1 rate rate > limit").starts_with("ERR expression")
+    covering = "BEGIN v1 t\nEVAL pace TT T\nEVAL pace TF F\nEVAL pace F- F"
+    rejected = each("pace TF T", "rate T T", "pace T T")
+    _ = send("rig", "{covering}\nEVAL {rejected}\nEND passed")
+    expect send("reviewer", "SIGN v1\nLOG v1") == "ERR rejected 1\nOK 0"
+
+    // Those of a failed run, a withdrawn run or another build don't count.
+    upload_pace("v10")
+    expect run_test("rig", "v10", "t", ["TT T"], "passed") == "OK 1"
+    expect run_test("rig", "v1", "t", ["TF T"], "failed") == "OK 2"
+    _ = send("rig", "{covering}\nEND passed")
+    expect send("reviewer", "WITHDRAW v1 1 wrong image\nSIGN v1") == "OK 1\nOK 2"
+  })
+}
+
+test "a signer accepts rejected reports by giving their exact sum, once there are no gaps" {
+  with_server(() => {
+    upload_pace("v1")
+    expect run_test("rig", "v1", "t", ["TF T", "F- F", "TT T", "TT T"], "passed") == "OK 1"
+    expect send("reviewer", "SIGN v1\nSIGN v1 rejected=2") == "ERR gaps 1\nERR gaps 1"
+    expect send("reviewer", "SIGN v9 rejected=2") == "ERR missing there's no build v9"
+
+    expect run_test("rig", "v1", "t", ["TT F", "F- T"], "passed") == "OK 2"
+    for wrong in ["0", "2", "4", "18446744073709551619"] {
+      expect send("reviewer", "SIGN v1 rejected={wrong}") == "ERR rejected 3"
+    }
+
+    expect send("reviewer", "SIGN v1 rejected={each("3", "003")}") == "OK 1"
+    expect log_without_times("LOG v1") == ["OK 1", "1 signed by=astrid at=TIME"]
+    expect send("reviewer", "SIGN v1 rejected=4") == "ERR signed v1 has been signed"
+  })
+}
+
 test "a signed build refuses every change, even the END of a run that was open" {
   with_firmware(() => {
     justify_firmware()
