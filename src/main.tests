@@ -964,13 +964,28 @@ data Bench {
   inputs: [Inputs; 2],
   has_passed: Bool,
   then: [Review?; 2],
+  justifies_gaps: Bool,
 }
 
 type Benches = List<Bench> where it.size <= 12
 
 // What a reviewer does to that build after the run. Each number picks one of the choices. A recall
 // begins at the time of one of that build's runs.
-type Review = withdraw(u8) | recall(Rig, u8) | justify(u8) | retract(u8) | sign
+type Review = withdraw(u8) | recall(Rig, u8) | justify(u8) | retract(u8) | sign(u8?)
+
+// Few drawn builds lose all their gaps by chance, so a reviewer may justify them before signing.
+fn Bench.reviews(self) -> List<Review> {
+  var reviews = List<Review>()
+  for review in @then.filter_map(chosen => chosen) {
+    if review is :sign(_) and @justifies_gaps {
+      reviews.extend([:justify(0), :justify(1), :justify(2)])
+    }
+
+    reviews.push(review)
+  }
+
+  reviews
+}
 
 const labels: List<Text> = ["a", "b", "c"]
 
@@ -982,7 +997,7 @@ test "the server agrees with a plain model after each run and review" (benches: 
     for bench in benches {
       run_on_both(bench, edit saved[Int(bench.build)])
       compare_builds(saved, edit pairs)
-      for review in bench.then.filter_map(chosen => chosen) {
+      for review in bench.reviews() {
         review_on_both(bench.build, review, edit saved, edit pairs)
         compare_builds(saved, edit pairs)
       }
@@ -1014,6 +1029,7 @@ fn run_on_both(bench: Bench, edit saved: model.Saved) {
     else panic("RUNS gave no time")
   saved.runs.push(model.Run {
     reports,
+    rejected: bench.inputs.size - reports.size,
     has_passed: bench.has_passed,
     rig: bench.rig.account,
     ended,
@@ -1041,10 +1057,15 @@ fn review_on_both(
       ("JUSTIFY {build.name} pace {labels[pick % 3]} {reason}", saved.justify(pick % 3, reason))
     }
     :retract(pick) => ("RETRACT {build.name} pace {labels[pick % 3]} why", saved.retract(pick % 3))
-    :sign => ("SIGN {build.name}", saved.sign())
+    :sign(none) => ("SIGN {build.name}", saved.sign(0))
+    :sign(some(pick)) => {
+      accepted = [saved.rejected(), saved.rejected() + 1, saved.rejected() / 2][pick % 3]
+      ("SIGN {build.name} rejected={accepted}", saved.sign(accepted))
+    }
   }
 
-  expect send("reviewer", request).starts_with(expected)
+  reply = send("reviewer", request)
+  expect reply == expected or reply.starts_with("{expected} ")
   pairs.retain((key, pair) => builds[Int(key.0)].cites_only_standing_runs(pair))
 }
 
@@ -1153,6 +1174,23 @@ test "whatever arrives with SIGN, a signed build has no gaps, and its log ends t
     confirmed = replies[..3].filter(reply => reply.starts_with("OK")).sorted()
     expect confirmed == List.filled_by(log.size - 5, i => "OK {5 + i}")
     expect runs_without_times("RUNS fw")[0] == if replies[4] == "OK 5" { "OK 5" } else { "OK 4" }
+  })
+}
+
+test "whatever arrives with SIGN, a signed build has just the rejected reports that were accepted" {
+  with_firmware(() => {
+    justify_firmware()
+    expect run_test("rig", "fw", "t", ["TT T"], "passed") == "OK 5"
+    _ = send("rig", "BEGIN fw late\nEVAL pace TT T\nEVAL pace TT T")
+    (sign, accepted) = each(("SIGN fw", 0), ("SIGN fw rejected=1", 1), ("SIGN fw rejected=3", 3))
+    requests = [("reviewer", sign), ("bo", "WITHDRAW fw 5 why"), ("rig", "END passed")]
+    replies = simulate(only: [], () => tasks.map(requests, ((who, request)) => send(who, request)))
+
+    is_signed = replies[0].starts_with("OK")
+    expect send("ci", "COVERAGE fw").contains(" signed") == is_signed
+    standing = runs_without_times("RUNS fw").filter(line => line.contains(" passed "))
+    rejected = standing.sum(line => line.cut_last('=').1?.to_int() else panic("RUNS gave no count"))
+    if is_signed { expect rejected == accepted }
   })
 }
 

@@ -33,7 +33,7 @@ pub fn is_pair(first: Str, second: Str, chosen: Size) -> Bool {
 }
 
 // `reports` has the accepted ones.
-pub data Run { reports: List<Text>, has_passed: Bool, rig: Text, ended: Moment }
+pub data Run { reports: List<Text>, rejected: Int, has_passed: Bool, rig: Text, ended: Moment }
 
 // `reasons` has each condition's latest justification, unless that was retracted.
 pub data Saved {
@@ -74,6 +74,8 @@ pub fn Saved.count(self, status: Str) -> Int {
   [0, 1, 2].count(chosen => @status(chosen) == status)
 }
 
+pub fn Saved.rejected(self) -> Int { @runs.filter(run => run.has_passed).sum(run => run.rejected) }
+
 pub fn Saved.cite(self, report: Str) -> Text {
   if @evidence().get(report) is some(run) {
     "{report} run={run} test=t{run}"
@@ -90,7 +92,7 @@ pub fn Saved.cites_only_standing_runs(self, pair: Str) -> Bool {
   true
 }
 
-// Each of these returns how the server's reply should begin.
+// Each of these returns the server's reply, without any detail that's in words.
 
 // A withdrawn run is as if it had failed.
 pub fn Saved.withdraw(edit self, run: Int) -> Text {
@@ -131,9 +133,10 @@ pub fn Saved.retract(edit self, chosen: Size) -> Text {
   @log()
 }
 
-pub fn Saved.sign(edit self) -> Text {
+pub fn Saved.sign(edit self, accepted: Int) -> Text {
   if @is_signed { return "ERR signed" }
   if @count("uncovered") > 0 { return "ERR gaps {@count("uncovered")}" }
+  if @rejected() != accepted { return "ERR rejected {@rejected()}" }
   @is_signed = true
   @log()
 }
