@@ -17,6 +17,7 @@
 11. A recall is saved whole or not at all, even if the server is killed.
 12. No control code that a client sends is ever sent back, to it or to anyone else.
 13. A retracted justification never counts again.
+14. No build is signed with rejected reports in standing runs that its signer didn't accept, whatever arrives at the same moment. Builds that were signed before this rule stay signed.
 
 ## Other rules
 - A name that appears twice in a decision is one condition, so `a && b || !a && c` has three.
@@ -35,7 +36,8 @@
 - A justified condition gets no suggestion, so the other conditions' suggestions don't build on one for it.
 - A suggestion reuses an evaluation from the evidence, or from an earlier condition's suggestion, if one can be half of its pair. That search stops after 10,000 steps, so with a lot of evidence it may ask for two new evaluations where one would do.
 - A run that never ended isn't listed. Nor is one whose build was signed while it was open: its reports are answered as usual, and its END gets `signed`, whatever the verdict.
-- SIGN answers `conflict` if it found no gaps, but its build gained a decision, a run or a log entry while it was looking. Send it again.
+- SIGN answers `conflict` if it found no gaps, but its build gained a decision, a run or a log entry while it was looking. That comes ahead of `rejected`, since the change may have made a gap. Send it again.
+- A plain SIGN is the same as one with `rejected=0`. K may have leading zeros and any number of digits. The sum counts every report that got an error, even a repeat or one that was over the quota.
 - A request that's wrong in itself gets `syntax`, `denied`, `order` or `expression`, even on a signed build. `signed` comes ahead of `missing` and `conflict`.
 - A reason isn't normalized, so an `å` that's sent as `a` and a combining ring counts as two. A no-break space is a character like any other, and isn't trimmed.
 - RECALL's limit of 10,000 counts only the runs that it would withdraw. Any saved run makes its rig's name known, even one that failed, was withdrawn or is in a signed build.

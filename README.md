@@ -48,6 +48,8 @@ Each client has its own connection, as from `nc 127.0.0.1 7400`. Its lines are m
     > JUSTIFY fw-2.4.1 pace sensed no sensing in this mode
     OK 1
     > SIGN fw-2.4.1
+    ERR rejected 1
+    > SIGN fw-2.4.1 rejected=1
     OK 2
 
 ## The protocol
@@ -63,7 +65,7 @@ A request is one line of printable ASCII words, apart from a reason and a rig's 
 | `WITHDRAW build run reason` | a reviewer | `OK` and the number of its entry in the build's log, once it's on disk |
 | `JUSTIFY build decision condition reason` | a reviewer | the same |
 | `RETRACT build decision condition reason` | a reviewer | the same |
-| `SIGN build` | a reviewer | the same, or `ERR gaps` and how many the build has |
+| `SIGN build [rejected=K]` | a reviewer | the same, or `ERR gaps` or `ERR rejected` and how many the build has |
 | `RECALL rig since reason` | a reviewer | a listing of the runs that it withdrew, once it's on disk: `BUILD RUN entry=N`, in BUILDS's order and then by run number |
 | `COVERAGE build` | anyone | a listing of covered/all conditions, for the build and then for each decision. A line has `justified=K` if K isn't 0, and a signed build's ends with `signed` |
 | `SHOW build decision` | anyone | a listing of the expression, and then each condition |
@@ -97,6 +99,9 @@ A request is one line of printable ASCII words, apart from a reason and a rig's 
 **Retracting** a condition's justification leaves it as if it had never been justified, until it's justified again. That works while it's covered too, so that a later withdrawal doesn't bring the justification back. It's a `conflict` if there's none to retract.
 
 **Signing** closes a build that has no gaps, for good. DECISION, BEGIN, END, WITHDRAW, JUSTIFY, RETRACT and SIGN then get `signed`, and an END's run is discarded. SIGN may get `conflict` if the build changes while it's being checked, so send it again.
+- A rejected report may mean that the firmware doesn't match what was uploaded. So SIGN gets `ERR rejected K` if K, the sum of `rejected=` over the build's standing runs, isn't 0. That comes after `signed`, `missing` and `gaps`.
+- Withdraw those runs, or accept their rejected reports with `SIGN build rejected=K`. That signs only if K is the sum at that moment, and otherwise gets the same error with the true sum, even 0.
+- **A decision that was neither uploaded nor reported can't be noticed,** so check that COVERAGE lists all of the firmware's decisions.
 
 **A log** is numbered from 1 in each build. A reason is the rest of its request's line, without the spaces and tabs at its ends. It's 1 to 500 code points of UTF-8, and is shown byte for byte. It can't hold a *control code*: U+0000 to U+001F apart from tab, U+007F to U+009F, U+2028 to U+202E, or U+2066 to U+2069.
 
@@ -105,7 +110,7 @@ A request is one line of printable ASCII words, apart from a reason and a rig's 
     N retracted DECISION CONDITION by=NAME at=TIME REASON
     N signed by=NAME at=TIME
 
-**An error** of `syntax`, `denied`, `order` or `down` closes the connection. The others are `expression`, `conflict`, `missing`, `values`, `contradiction`, `quota`, `gaps` and `signed`. If an error quotes a control code, it shows U+FFFD in its place.
+**An error** of `syntax`, `denied`, `order` or `down` closes the connection. The others are `expression`, `conflict`, `missing`, `values`, `contradiction`, `quota`, `gaps`, `rejected` and `signed`. If an error quotes a control code, it shows U+FFFD in its place.
 
 **Limits.** A line has 8,192 bytes, and the name of a build, a decision or a test 128. An expression has 64 conditions, which appear 256 times in all, each inside at most 1,024 `(` and `!` together. A build has 100,000 decisions. A run has 100,000 different reports, and any number of repeats.
 

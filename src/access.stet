@@ -16,7 +16,7 @@ fn Role.may(self, request: Request) -> Bool {
   match request {
     :decision(..) => self is :uploader
     :begin(..) | :report(..) | :end(_) => self is :rig
-    :withdraw(..) | :recall(..) | :justify(..) | :retract(..) | :sign(_) => self is :reviewer
+    :withdraw(..) | :recall(..) | :justify(..) | :retract(..) | :sign(..) => self is :reviewer
     :query(_) | :ping => true
   }
 }

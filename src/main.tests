@@ -941,6 +941,12 @@ test "a build that an older version signed over a rejected report stays as it wa
   })
 }
 
+test "the rejected reports that an older version saved have to be accepted" {
+  with_data(data_before_retract, () => {
+    expect send("reviewer", "SIGN draft\nSIGN draft rejected=1") == "ERR rejected 1\nOK 3"
+  })
+}
+
 test "a justification that an older version saved can be retracted" {
   with_data(data_before_retract, () => {
     expect send("reviewer", "RETRACT draft pace sensed fel beslut") == "OK 3"

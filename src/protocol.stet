@@ -15,7 +15,7 @@ pub type Request =
   | recall(rig: Text, since: Moment, reason: Reason)
   | justify(build: Name, decision: Name, condition: Text, reason: Reason)
   | retract(build: Name, decision: Name, condition: Text, reason: Reason)
-  | sign(build: Name)
+  | sign(build: Name, rejected: Size)
   | query(Query)
   | ping
 
@@ -54,7 +54,8 @@ pub fn parse(line: [u8]) -> Request fails Rejection {
       :justify(parse_name(build), parse_name(decision), condition, parse_reason(reason))
     ["RETRACT", build, decision, condition] =>
       :retract(parse_name(build), parse_name(decision), condition, parse_reason(reason))
-    ["SIGN", build] => :sign(parse_name(build))
+    ["SIGN", build] => :sign(parse_name(build), 0)
+    ["SIGN", build, rejected] => :sign(parse_name(build), parse_rejected(rejected))
     ["BUILDS"] => :query(:builds(none))
     ["BUILDS", after] => :query(:builds(parse_name(after)))
     ["RUNS", build] => :query(:runs(parse_name(build), 0))
@@ -120,6 +121,12 @@ fn parse_run_number(word: Str) -> RunNumber {
 
 fn parse_entry_number(word: Str) -> EntryNumber {
   word.to_int() else fail Rejection(:syntax, "expected an entry's number")
+}
+
+// Any digits make a count. One that's too large to hold is just a wrong sum, like any other.
+fn parse_rejected(word: Str) -> Size {
+  word.strip_prefix("rejected=")?.bytes.parse_size_clamped()
+    else fail Rejection(:syntax, "expected rejected= and a number")
 }
 
 // `time.parse` takes other forms too, such as offsets, so the word has to be what RUNS would write.

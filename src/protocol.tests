@@ -65,6 +65,23 @@ test "apart from a reason, only a recall's rig can have letters outside ASCII" {
   expect parse(line) fails Rejection { reason: :syntax, .. }
 }
 
+test "a signer's count of rejected reports is written in digits" {
+  rest = each(
+    "2",
+    "rejected",
+    "rejected=",
+    "rejected=-1",
+    "rejected=+1",
+    "rejected=1.0",
+    "rejected=1_0",
+    "rejected=٢",
+    "Rejected=1",
+    "rejected= 1",
+    "rejected=1 why",
+  )
+  expect parse("SIGN v {rest}") fails Rejection { reason: :syntax, .. }
+}
+
 // ## Reasons
 
 // What comes before the reason, in each request that has one.

@@ -14,6 +14,7 @@ pub table Reason | closes_connection: Bool {
   contradiction  | false  // The expression couldn't have produced the report.
   quota          | false  // It would go over one of the limits in README.md.
   gaps           | false  // The build can't be signed yet. The detail is how many gaps it has.
+  rejected       | false  // SIGN didn't give the sum of rejected reports, which is the detail.
   signed         | false  // The build has been signed, so it can't change.
   down           | true   // The server is full or stopping, or its disk has failed.
 }

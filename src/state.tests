@@ -13,7 +13,7 @@ fn is_allowed(make_edit: fn(edit State)) -> Bool {
   run.report(before, "d", "T", "T")
   for verdict in Verdict.all { _ = before.save_run(run, verdict, Moment.epoch()) }
   _ = before.justify(before.check_uncovered("v3", "d", "a"), "why", stamp)
-  _ = before.sign(before.check_gap_free("v3"), stamp)
+  _ = before.sign(before.check_gap_free("v3"), 0, stamp)
   is_allowed_after(before, make_edit)
 }
 

@@ -392,7 +392,20 @@ fn State.revision(self, build: Name) -> Int {
   @decisions.count_under(build) + @runs.count_under(build) + @log.count_under(build)
 }
 
-pub fn State.sign(edit self, checked: GapFree, stamp: Stamp) -> EntryNumber fails Rejection {
+// How many reports were rejected in the build's standing runs.
+fn State.rejected_reports(self, build: Name) -> Int {
+  var total = 0
+  for row in @runs.all().under(build) {
+    run = row.value()
+    if run.verdict is :passed and not @is_withdrawn(build, row.key().1) { total += run.rejected }
+  }
+
+  total
+}
+
+// `accepted` is how many rejected reports the signer knows of.
+pub fn State.sign(edit self, checked: GapFree, accepted: Size, stamp: Stamp) -> EntryNumber
+    fails Rejection {
   claim if succeeds {
     @is_signed(checked.build)
       and @has_logged(old self, checked.build, result, Entry { action: :signed, stamp })
@@ -406,6 +419,9 @@ pub fn State.sign(edit self, checked: GapFree, stamp: Stamp) -> EntryNumber fail
   if @revision(build) != revision {
     fail Rejection(:conflict, "{build} changed while it was being checked")
   }
+
+  rejected = @rejected_reports(build)
+  if rejected != accepted { fail Rejection(:rejected, "{rejected}") }
 
   number = @add_entry(build, :signed, stamp)
   @signatures.insert(build, number)

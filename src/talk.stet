@@ -124,10 +124,12 @@ fn Session.respond(edit self, request: Request) -> Text {
 
       "OK {number}"
     }
-    :sign(build) => {
+    :sign(build, rejected) => {
       checked = search(saved => saved.check_gap_free(build))
-      number =
-        database.change(rules.no_caller(), (state, tx) => state.sign(checked, @stamp(tx.now)))
+      number = database.change(rules.no_caller(), (state, tx) => {
+        state.sign(checked, rejected, @stamp(tx.now))
+      })
+
       "OK {number}"
     }
     :query(query) => listing(search(saved => review.answer(saved, query)))
