@@ -859,15 +859,41 @@ test "a rig can be recalled by any name that the tokens file can give it" {
   })
 }
 
-test "a recall leaves a signed build alone, and withdraws the rig's other runs" {
+test "a recall names a signed build but leaves it alone, and withdraws the rig's other runs" {
   with_firmware(() => {
     justify_firmware()
     expect send("reviewer", "SIGN fw") == "OK 5"
     listings = firmware_listings()
-    expect send("bo", "RECALL bench {long_ago} drift") == "OK 0"
+    expect send("bo", "RECALL bench {long_ago} drift") == "OK 1\nfw signed runs=2"
     expect run_test("rig", "fw2", "t", ["TF T"], "passed") == "OK 1"
-    expect send("bo", "RECALL bench {long_ago} drift") == "OK 1\nfw2 1 entry=1"
+    expect send("bo", "RECALL bench {long_ago} drift") == "OK 2\nfw2 1 entry=1\nfw signed runs=2"
     expect firmware_listings() == listings
+  })
+}
+
+test "a recall counts just that rig's runs from that time on in each signed build, in BUILDS's order" {
+  with_server(() => {
+    sign_in("seven")
+    for (build, rigs) in [
+      ("v2", ["rig"]),
+      ("v3", ["seven"]),
+      ("v10", ["rig"]),
+      ("v1", ["rig", "seven", "rig"]),
+    ] {
+      upload_pace(build)
+      for rig in rigs {
+        scenarios.wait(1s)
+        _ = run_test(rig, build, "t", ["TF T", "TT F", "F- F"], "passed")
+      }
+
+      expect send("reviewer", "SIGN {build}") == "OK 1"
+    }
+
+    expect send("reviewer", "RECALL bench {long_ago} why")
+      == "OK 3\nv1 signed runs=2\nv10 signed runs=1\nv2 signed runs=1"
+    last = time.parse(times_in("RUNS v1", "ended=")[2]) else panic("RUNS gave no time")
+    expect send("reviewer", "RECALL bench {last} why") == "OK 1\nv1 signed runs=1"
+    expect send("reviewer", "RECALL bench {last + 1ms} why") == "OK 0"
   })
 }
 
@@ -1242,7 +1268,7 @@ test "a recall sees a change that's still being saved" {
     (who, request, reply) = each(
       ("rig", "END passed", "OK 3\nfw 3 entry=5\nfw 4 entry=6\nfw2 1 entry=1"),
       ("bo", "WITHDRAW fw 3 why", "OK 1\nfw 4 entry=6"),
-      ("bo", "SIGN fw", "OK 0"),
+      ("bo", "SIGN fw", "OK 1\nfw signed runs=2"),
       ("bo", recall[..], "OK 0"),
     )
     send_to_slow_disk(who, request)
