@@ -1299,6 +1299,7 @@ test "whatever arrives with a recall, each run is withdrawn once, and never from
       expect listed.count("\nfw {run} ") == if is_signed { 0 } else { 1 }
     }
 
+    for reply in replies[1..3] { expect reply.ends_with("\nfw signed runs=2") == is_signed }
     expect listed.count("\nfw2 1 ") == if replies[3] == "OK 1" { 0 } else { 1 }
 
     late = listed.count("\nfw2 2 ")

@@ -104,6 +104,7 @@ pub fn Saved.withdraw(edit self, run: Int) -> Text {
 }
 
 // It's a WITHDRAW for each of the rig's runs from that time on, and lists those that were accepted.
+// Then it lists each build in which some still stand.
 pub fn recall(edit builds: [Saved], rig: Str, since: Moment) -> Text {
   if not builds.any(saved => saved.runs.any(run => run.rig == rig)) { return "ERR missing" }
 
@@ -115,6 +116,12 @@ pub fn recall(edit builds: [Saved], rig: Str, since: Moment) -> Text {
         lines.push("\n{build.name} {at + 1} entry={saved.entries}")
       }
     }
+  }
+
+  for build in Build.all {
+    left =
+      builds[Int(build)].runs.count(run => run.has_passed and run.rig == rig and run.ended >= since)
+    if left > 0 { lines.push("\n{build.name} signed runs={left}") }
   }
 
   "OK {lines.size}{lines.join("")}"
