@@ -1,7 +1,7 @@
 # Notes
 
 ## Open questions
-- **What should RECALL do about a run in a signed build?** The ticket says "whichever build they're in", but a signed build never changes (rule 8). Here RECALL passes over such a run, and withdraws the rest. Its reply has no place to say so, so a signed build can still rest on a recalled rig's runs, and a reviewer has to find them with RUNS. Should the reply name them?
+None.
 
 ## Rules that must always hold
 1. The pair that I'm shown for a condition differs in that condition and in the outcome, and agrees on every other condition that both evaluated.
@@ -18,6 +18,7 @@
 12. No control code that a client sends is ever sent back, to it or to anyone else.
 13. A retracted justification never counts again.
 14. No build is signed with rejected reports in standing runs that its signer didn't accept, whatever arrives at the same moment. Builds that were signed before this rule stay signed.
+15. A recall that's accepted either withdraws each of that rig's standing runs from `since` on, or counts it in a signed build's line.
 
 ## Other rules
 - A name that appears twice in a decision is one condition, so `a && b || !a && c` has three.

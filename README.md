@@ -66,7 +66,7 @@ A request is one line of printable ASCII words, apart from a reason and a rig's 
 | `JUSTIFY build decision condition reason` | a reviewer | the same |
 | `RETRACT build decision condition reason` | a reviewer | the same |
 | `SIGN build [rejected=K]` | a reviewer | the same, or `ERR gaps` or `ERR rejected` and how many the build has |
-| `RECALL rig since reason` | a reviewer | a listing of the runs that it withdrew, once it's on disk: `BUILD RUN entry=N`, in BUILDS's order and then by run number |
+| `RECALL rig since reason` | a reviewer | a listing of the runs that it withdrew, once it's on disk: `BUILD RUN entry=N`, in BUILDS's order and then by run number. Then `BUILD signed runs=K` for each signed build that rests on the rig |
 | `COVERAGE build` | anyone | a listing of covered/all conditions, for the build and then for each decision. A line has `justified=K` if K isn't 0, and a signed build's ends with `signed` |
 | `SHOW build decision` | anyone | a listing of the expression, and then each condition |
 | `GAPS build [after]` | anyone | a listing of all the gaps of the first 1,000 decisions after that name that have any: the decision's name, and the condition's line from SHOW |
@@ -91,7 +91,7 @@ A request is one line of printable ASCII words, apart from a reason and a rig's 
 - `rig` is a name as RUNS gives it, even one that isn't ASCII, and needn't still be in the tokens file. It's `missing` if no saved run has that name.
 - `since` is a UTC time such as `2027-01-07T08:00:00Z` or `2027-01-07T08:00:00.250Z`. One that's copied from a run's `ended=` includes that run.
 - Failed and already withdrawn runs are passed over, so the reply may be `OK 0`. More than 10,000 to withdraw is `quota`, and nothing is saved, so work back from a later time.
-- **Runs in a signed build are passed over too, and the reply doesn't mention them.** A signed build never changes, so look in its RUNS to see whether it rests on that rig.
+- **A signed build never changes, so its runs are counted and not withdrawn.** It gets the line `BUILD signed runs=K` if K of its standing runs are that rig's, from `since` on. These lines come last, in BUILDS's order, and count in `OK n` but not toward the 10,000.
 - **A recall doesn't bar the rig.** A run that ends afterwards counts as usual, even if it was already open.
 
 **Justifying** a condition records why it needs no pair, and is a `conflict` if it has one. While it has none, SHOW gives `justified by=NAME REASON` from its latest justification, and no suggestion. It never counts as covered. A *gap* is a condition that's neither covered nor justified.

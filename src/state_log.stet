@@ -95,6 +95,12 @@ pub fn State.withdraw(
 // A run that a recall withdrew, and the entry that says so.
 pub data Recalled { build: Name, run: RunNumber, entry: EntryNumber }
 
+// The runs that a recall can't withdraw because their builds are signed, by build in BUILDS's
+// order.
+pub type SignedRuns = Map<Name, List<RunNumber>>
+
+pub data Recall { withdrawn: List<Recalled>, signed: SignedRuns }
+
 // It's a standing run of that rig, from `since` on, in a build that can still change.
 spec fn State.is_recallable(self, key: (Name, RunNumber), rig: Str, since: Moment) -> Bool {
   @runs.row(key) is some(run)
@@ -105,13 +111,8 @@ spec fn State.is_recallable(self, key: (Name, RunNumber), rig: Str, since: Momen
     and @signatures.row(key.0) is none
 }
 
-pub fn State.recall(
-  edit self,
-  rig: Str,
-  since: Moment,
-  reason: Reason,
-  stamp: Stamp,
-) -> List<Recalled> fails Rejection {
+pub fn State.recall(edit self, rig: Str, since: Moment, reason: Reason, stamp: Stamp) -> Recall
+    fails Rejection {
   // Another rig's run, or one that ended before `since`, counts just as it did.
   claim every key: (Name, RunNumber) {
     if @runs.row(key) is some(run) and (run.rig != rig or run.ended < since) {
@@ -123,13 +124,15 @@ pub fn State.recall(
   claim if fails { identical(self, old self) }
 
   // It's refused only if its search is. It withdraws, logs and lists just the runs that were found.
-  claim if (old self).runs_to_recall(rig, since) returns keys {
-    succeeds and result.size == keys.size and @has_recalled(old self, keys, result, reason, stamp)
+  claim if (old self).runs_to_recall(rig, since) returns (keys, _) {
+    succeeds
+      and result.withdrawn.size == keys.size
+      and @has_recalled(old self, keys, result.withdrawn, reason, stamp)
   } else {
     fails
   }
 
-  found = @runs_to_recall(rig, since)
+  (found, signed) = @runs_to_recall(rig, since)
   var recalled = List<Recalled>()
   for done, (build, run) in found {
     invariant identical(self, State { ..old self, log: @log, withdrawals: @withdrawals })
@@ -139,7 +142,7 @@ pub fn State.recall(
     recalled.push(Recalled { build, run, entry })
   }
 
-  recalled
+  Recall { withdrawn: recalled, signed }
 }
 
 // `listed` has the first of these runs, in order. Each was withdrawn by a new entry, and nothing
@@ -169,11 +172,12 @@ spec fn State.has_recalled(
 }
 
 // The clock can be set back, so a build's runs may not be in the order of their times.
-fn State.runs_to_recall(self, rig: Str, since: Moment) -> List<(Name, RunNumber)> fails Rejection {
+fn State.runs_to_recall(self, rig: Str, since: Moment) -> (List<(Name, RunNumber)>, SignedRuns)
+    fails Rejection {
   claim if succeeds {
-    result.size <= 10_000
-      and is_ascending(result)
-      and every key: (Name, RunNumber) { result.has(key) == @is_recallable(key, rig, since) }
+    result.0.size <= 10_000
+      and is_ascending(result.0)
+      and every key: (Name, RunNumber) { result.0.has(key) == @is_recallable(key, rig, since) }
   }
 
   claim succeeds
@@ -184,7 +188,7 @@ fn State.runs_to_recall(self, rig: Str, since: Moment) -> List<(Name, RunNumber)
     if @runs.row(key) is some(run) { run.rig != rig }
   }
 
-  var found = List<(Name, RunNumber)>(), is_known = false
+  var found = List<(Name, RunNumber)>(), signed: SignedRuns = Map(), is_known = false
   for row in @runs.all() {
     invariant every key: (Name, RunNumber) {
       found.has(key) == (@is_recallable(key, rig, since) and _rest.rows_left().get(key) is none)
@@ -207,7 +211,12 @@ fn State.runs_to_recall(self, rig: Str, since: Moment) -> List<(Name, RunNumber)
     if run.verdict is :failed or run.ended < since { continue }
 
     (build, number) = row.key()
-    if @is_withdrawn(build, number) or @is_signed(build) { continue }
+    if @is_withdrawn(build, number) { continue }
+    if @is_signed(build) {
+      signed.get_or_insert(build, []).push(number)
+      continue
+    }
+
     found.push((build, number))
     if found.size > max_runs_per_recall {
       prove @are_too_many_to_recall(found, rig, since)
@@ -217,7 +226,7 @@ fn State.runs_to_recall(self, rig: Str, since: Moment) -> List<(Name, RunNumber)
 
   if not is_known { fail Rejection(:missing, "no run came from {rig}") }
 
-  found
+  (found, signed)
 }
 
 spec fn State.are_too_many_to_recall(

@@ -103,11 +103,12 @@ fn Session.respond(edit self, request: Request) -> Text {
       "OK {number}"
     }
     :recall(rig, since, reason) => {
-      recalled = database.change(rules.no_caller(), (state, tx) => {
+      recall = database.change(rules.no_caller(), (state, tx) => {
         state.recall(rig, since, reason, @stamp(tx.now))
       })
 
-      listing(recalled.map(each => "{each.build} {each.run} entry={each.entry}"))
+      withdrawn = recall.withdrawn.map(each => "{each.build} {each.run} entry={each.entry}")
+      listing(withdrawn + recall.signed.map((build, runs) => "{build} signed runs={runs.size}"))
     }
     :justify(build, name, condition, reason) => {
       checked = search(saved => saved.check_uncovered(build, name, condition))

@@ -244,13 +244,14 @@ fn largest_recall(port: net.Port) {
   recall_all = "RECALL drifter 1970-01-01T00:00:00Z drift"
   check(edit reviewer, recall_all, "ERR quota")
   check(edit ci, "LOG {builds[0]}", "OK 0")
-  check(edit reviewer, "RECALL drifter {since} {"r".repeat(500)}", "OK 10000")
+  check(edit reviewer, "RECALL drifter {since} {"🫀".repeat(500)}", "OK 10001")
   for build in builds {
     for run in 1..=200 { expect_line(edit reviewer, "{build} {run} entry={run}") }
     check_listing(edit ci, "COVERAGE {build}", 2, "{build} 0/1")
   }
 
-  check_listing(edit reviewer, recall_all, 1, "early 1 entry=2")
+  expect_line(edit reviewer, "shipped signed runs=1")
+  check_listing(edit reviewer, recall_all, 2, "early 1 entry=2")
 }
 
 fn covering_runs(build: Str, count: Size) -> List<Text> {
