@@ -101,14 +101,28 @@ pub type SignedRuns = Map<Name, List<RunNumber>>
 
 pub data Recall { withdrawn: List<Recalled>, signed: SignedRuns }
 
-// It's a standing run of that rig, from `since` on, in a build that can still change.
-spec fn State.is_recallable(self, key: (Name, RunNumber), rig: Str, since: Moment) -> Bool {
+// It's a standing run of that rig, from `since` on.
+spec fn State.is_in_doubt(self, key: (Name, RunNumber), rig: Str, since: Moment) -> Bool {
   @runs.row(key) is some(run)
     and run.rig == rig
     and run.ended >= since
     and run.verdict is :passed
     and @withdrawals.row(key) is none
-    and @signatures.row(key.0) is none
+}
+
+spec fn State.is_recallable(self, key: (Name, RunNumber), rig: Str, since: Moment) -> Bool {
+  @is_in_doubt(key, rig, since) and @signatures.row(key.0) is none
+}
+
+spec fn is_counted(signed: SignedRuns, key: (Name, RunNumber)) -> Bool {
+  signed.get(key.0) is some(runs) and runs.has(key.1)
+}
+
+// No run is counted twice, and no build is there without one.
+spec fn counts_each_once(signed: SignedRuns) -> Bool {
+  every build: Name {
+    if signed.get(build) is some(runs) { runs.size > 0 and runs.all_distinct(run => run) }
+  }
 }
 
 pub fn State.recall(edit self, rig: Str, since: Moment, reason: Reason, stamp: Stamp) -> Recall
@@ -117,6 +131,15 @@ pub fn State.recall(edit self, rig: Str, since: Moment, reason: Reason, stamp: S
   claim every key: (Name, RunNumber) {
     if @runs.row(key) is some(run) and (run.rig != rig or run.ended < since) {
       @withdrawals.row(key) == (old @withdrawals).row(key)
+    }
+  }
+
+  // The reviewer is told of just the runs in doubt that still stand, and those are in signed
+  // builds.
+  claim if succeeds {
+    counts_each_once(result.signed) and every key: (Name, RunNumber) {
+      is_counted(result.signed, key) == @is_in_doubt(key, rig, since)
+        and not @is_recallable(key, rig, since)
     }
   }
 
@@ -180,6 +203,12 @@ fn State.runs_to_recall(self, rig: Str, since: Moment) -> (List<(Name, RunNumber
       and every key: (Name, RunNumber) { result.0.has(key) == @is_recallable(key, rig, since) }
   }
 
+  claim if succeeds {
+    counts_each_once(result.1) and every key: (Name, RunNumber) {
+      is_counted(result.1, key) == (@is_in_doubt(key, rig, since) and @is_signed(key.0))
+    }
+  }
+
   claim succeeds
     or (fails Rejection { reason: :missing, .. })
     or any keys: List<(Name, RunNumber)> { @are_too_many_to_recall(keys, rig, since) }
@@ -192,6 +221,14 @@ fn State.runs_to_recall(self, rig: Str, since: Moment) -> (List<(Name, RunNumber
   for row in @runs.all() {
     invariant every key: (Name, RunNumber) {
       found.has(key) == (@is_recallable(key, rig, since) and _rest.rows_left().get(key) is none)
+    }
+
+    invariant counts_each_once(signed)
+    invariant every key: (Name, RunNumber) {
+      is_counted(signed, key)
+        == (@is_in_doubt(key, rig, since)
+          and @is_signed(key.0)
+          and _rest.rows_left().get(key) is none)
     }
 
     invariant is_ascending(found)
