@@ -27,6 +27,7 @@ pub fn OpenRun.report(edit self, saved: State, decision: Name, values: Str, outc
     fails Rejection {
   claim if fails { identical(@reports, old @reports) }
   claim @build == old @build
+  claim @rejected == old @rejected + if fails { 1 } else { 0 }
 
   // The run gains just the report that was sent, and only if its own build could have produced it.
   claim if succeeds {

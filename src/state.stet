@@ -374,6 +374,7 @@ pub fn State.save_run(edit self, run: OpenRun, verdict: Verdict, ended: Moment) 
       and @runs.row((run.build, result)) is some(row)
       and row.verdict == verdict
       and row.test == run.test
+      and row.rejected == run.rejected
       and @runs.differs_only_at(old @runs, (run.build, result))
       and @run_count(run.build) == result
       and every build: Name { @run_count(build) >= (old self).run_count(build) }

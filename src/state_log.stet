@@ -438,10 +438,31 @@ fn State.revision(self, build: Name) -> Int {
   @decisions.count_under(build) + @runs.count_under(build) + @log.count_under(build)
 }
 
+// A run's `rejected=` if it stands, and otherwise 0.
+spec fn State.rejected_if_standing(self, key: (Name, RunNumber)) -> Int {
+  run = @runs.row(key) else return 0
+  if run.verdict is :passed and @withdrawals.row(key) is none { run.rejected } else { 0 }
+}
+
+spec fn State.rejected_in(self, keys: [(Name, RunNumber)]) -> Int {
+  keys.sum(key => @rejected_if_standing(key))
+}
+
 // How many reports were rejected in the build's standing runs.
 fn State.rejected_reports(self, build: Name) -> Int {
+  spec keys = @runs.keys_in(:under(build))
+  claim result == @rejected_in(keys)
+
   var total = 0
+  spec var done = 0
   for row in @runs.all().under(build) {
+    invariant 0 <= done <= keys.size and total == @rejected_in(keys[..done])
+    invariant every at, key in keys { (_rest.rows_left().get(key) is none) == (at < done) }
+
+    prove is_ascending(keys)
+    prove keys.has(row.key())
+    prove done < keys.size and row.key() == keys[done]
+    spec done += 1
     run = row.value()
     if run.verdict is :passed and not @is_withdrawn(build, row.key().1) { total += run.rejected }
   }
@@ -459,6 +480,18 @@ pub fn State.sign(edit self, checked: GapFree, accepted: Size, stamp: Stamp) -> 
 
   // Whatever was saved during the search, a build has no gaps when it's signed.
   claim if succeeds and (old self).follows(checked.searched) { @has_no_gaps(checked.build) }
+
+  // Its standing runs then have just as many rejected reports as the signer accepted.
+  spec is_accepted = (old self).rejected_in((old @runs).keys_in(:under(checked.build))) == accepted
+  claim if succeeds { is_accepted }
+  claim identical(self, State { ..old self, log: @log, signatures: @signatures })
+  claim if fails { identical(self, old self) }
+
+  // Nothing else stops a build that's still as it was when it was checked.
+  claim if not (old self).is_signed(checked.build)
+      and (old self).change_count(checked.build) == checked.revision {
+    succeeds == is_accepted
+  }
 
   GapFree { build, revision, .. } = checked
   @check_unsigned(build)
