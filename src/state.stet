@@ -166,8 +166,9 @@ fn new_evidence_fits(before: State, after: State) -> Bool {
   })
 }
 
-// Nothing that `earlier` had is changed, and any new report is from a run that ended since. A build
-// is just as it was if it had been signed, or if it has no new decision, run or entry.
+// Nothing that `earlier` had is changed, apart from justifications. Any new report is from a run
+// that ended since, and any new justification from an entry that was made since. A build is just as
+// it was if it had been signed, or if it has no new decision, run or entry.
 pub spec fn State.follows(self, earlier: State) -> Bool {
   (every key: (Name, Name) {
     if earlier.decisions.row(key) is some(row) { @decisions.row(key) == row }
@@ -198,12 +199,22 @@ pub spec fn State.follows(self, earlier: State) -> Bool {
         earlier.run_count(key.0) < key.3
       }
     }
+    and every key: (Name, Name, Condition) {
+      if @justifications.row(key) is some(number) and earlier.justifications.row(key) != number {
+        earlier.log.row((key.0, number)) is none and @is_justifying((key.0, number), key.1)
+      }
+    }
     and every build: Name {
       @change_count(build) >= earlier.change_count(build)
         and if earlier.is_signed(build) or @change_count(build) == earlier.change_count(build) {
           @agrees_on(build, earlier)
         }
     }
+}
+
+// The entry is a JUSTIFY's, for one of this decision's conditions.
+pub spec fn State.is_justifying(self, entry: (Name, EntryNumber), name: Name) -> Bool {
+  @log.row(entry) is some(Entry { action: :justified(decision, ..), .. }) and decision == name
 }
 
 // Both have just the same rows for this build.

@@ -13,6 +13,14 @@ pub proof fn accepted_reports_still_fit(earlier: State, later: State, build: Nam
   claim later.could_produce(build, report)
 }
 
+// Once a condition's justification is gone, any that it has later is from a newer JUSTIFY.
+pub proof fn retraction_lasts(retracted: State, later: State, key: (Name, Name, Condition)) {
+  require later.follows(retracted), retracted.justifications.row(key) is none
+  claim if later.justifications.row(key) is some(number) {
+    retracted.log.row((key.0, number)) is none and later.is_justifying((key.0, number), key.1)
+  }
+}
+
 pub proof fn new_state_is_valid() { claim State().is_valid() }
 
 // The run that `earlier` cites for this evaluation hasn't been withdrawn since.

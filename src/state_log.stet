@@ -320,6 +320,11 @@ pub fn State.check_uncovered(self, build: Name, name: Name, label: Str) -> Uncov
 }
 
 fn State.find_condition(self, build: Name, name: Name, label: Str) -> Condition fails Rejection {
+  claim succeeds == (@uploaded(build, name) is some(decision) and decision.conditions.has(label))
+  claim if succeeds {
+    @uploaded(build, name) is some(decision) and decision.conditions.get(result) == label
+  }
+
   @decision(build, name).conditions.find_where(known => known == label)
     else fail Rejection(:missing, "{name} has no condition {label}")
 }
@@ -360,6 +365,24 @@ pub fn State.retract(
   reason: Reason,
   stamp: Stamp,
 ) -> EntryNumber fails Rejection {
+  // It's accepted exactly if that condition of an unsigned build has a justification, which is then
+  // the only one to go.
+  claim if not (old self).is_signed(build)
+      and (old self).find_condition(build, name, label) returns condition
+      and (old @justifications).row((build, name, condition)) is not none {
+    succeeds
+      and @justifications.row((build, name, condition)) is none
+      and @justifications.differs_only_at(old @justifications, (build, name, condition))
+      and @has_logged(old self, build, result, Entry {
+        action: :retracted(name, label, reason),
+        stamp,
+      })
+  } else {
+    fails and identical(self, old self)
+  }
+
+  claim identical(self, State { ..old self, log: @log, justifications: @justifications })
+
   @check_unsigned(build)
   key = (build, name, @find_condition(build, name, label))
   if not @justifications.has(key) { fail Rejection(:conflict, "{label} has no justification") }
