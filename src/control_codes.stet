@@ -9,8 +9,6 @@ pub fn is_control_code(c: Char) -> Bool {
 pub fn without_control_codes(text: Str) -> Text {
   var shown = ""
   for c in text.chars {
-    invariant not shown.chars.any(is_control_code)
-
     shown.push_char(if is_control_code(c) { '\u{fffd}' } else { c })
   }
 

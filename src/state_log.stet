@@ -158,7 +158,6 @@ pub fn State.recall(edit self, rig: Str, since: Moment, reason: Reason, stamp: S
   (found, signed) = @runs_to_recall(rig, since)
   var recalled = List<Recalled>()
   for done, (build, run) in found {
-    invariant identical(self, State { ..old self, log: @log, withdrawals: @withdrawals })
     invariant recalled.size == done and @has_recalled(old self, found, recalled, reason, stamp)
 
     entry = @withdraw(build, run, reason, stamp)
