@@ -7,6 +7,8 @@ pub fn is_control_code(c: Char) -> Bool {
 
 // Puts the replacement character in place of each.
 pub fn without_control_codes(text: Str) -> Text {
+  if text.bytes.all(byte => byte is ' '..='~') { return text }  // the usual case
+
   var shown = ""
   for c in text.chars {
     shown.push_char(if is_control_code(c) { '\u{fffd}' } else { c })
