@@ -33,6 +33,7 @@ fn main() {
   pages_of_gaps(port)
   nightly_reruns(port)
   signing_a_busy_build(port)
+  signing_over_rejected_reports(port)
   largest_recall(port)
 
   if exec.stop(server, :term, 10s) is not :exited(0) { panic("the server didn't stop cleanly") }
@@ -220,6 +221,28 @@ fn signing_a_busy_build(port: net.Port) {
   check(edit rig, "LOG soak 17", "OK 0")
   check(edit rig, "END passed", "OK")
   expect_line(edit reviewer, "OK 18")
+}
+
+// The sum takes in more runs than a page of RUNS has. The names and reasons are the longest.
+fn signing_over_rejected_reports(port: net.Port) {
+  var ci = sign_in(port, "ci"), reviewer = sign_in(port, "reviewer")
+  (build, name, reason) = ("m".repeat(128), "d".repeat(128), "🫀".repeat(500))
+  check(edit ci, "DECISION {build} {name} a", "OK a")
+  _ = tasks.map_index(50, _ => {
+    var rig = sign_in(port, "rig")
+    for _ in 0..30 {
+      check(edit rig, "BEGIN {build} t", "OK")
+      check(edit rig, "EVAL {name} T F", "ERR contradiction")
+      check(edit rig, "END passed", "OK")
+    }
+  })
+
+  justify = "JUSTIFY {build} {name} a {reason}"
+  send_all(edit reviewer, [justify, "RETRACT {build} {name} a {reason}"])
+  check(edit reviewer, "SIGN {build} rejected=1500", "ERR gaps 1")
+  check(edit reviewer, justify, "OK 3")
+  check(edit reviewer, "SIGN {build}", "ERR rejected 1500")
+  check(edit reviewer, "SIGN {build} rejected=1500", "OK 4")
 }
 
 // The rig has one run too many, so the reviewer works back from a later time. Its failed, withdrawn
