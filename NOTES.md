@@ -1,7 +1,7 @@
 # Notes
 
 ## Open questions
-None.
+- **Should a name in the tokens file be allowed to hold a control code, such as U+009B?** Today it can, and AUTH, RUNS, SHOW and LOG show it as it is. That's left alone, since only whoever runs the server chooses those names, and saved listings mustn't change.
 
 ## Rules that must always hold
 1. The pair that I'm shown for a condition differs in that condition and in the outcome, and agrees on every other condition that both evaluated.

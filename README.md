@@ -118,7 +118,7 @@ A decision can have any number of evaluations. SHOW, COVERAGE, GAPS, JUSTIFY and
 
 Reruns don't slow a query, unless they're withdrawn. After 500 runs of the same 2,000 reports COVERAGE takes 1 ms, or 0.12 s if the first 499 are withdrawn.
 
-RECALL reads every saved run, and other saves wait for it. Among a million runs, it takes 0.03 s to find none, and under 0.2 s to withdraw 10,000.
+RECALL reads every saved run, and other saves wait for it. Among a million runs, it takes 0.03 s to find none, under 0.2 s to withdraw 10,000, and 0.5 s if all of them are the rig's, in 100,000 signed builds. Other saves also wait while SIGN adds up its build's rejected reports, which takes about 0.2 s for a million runs.
 
 **Memory.** Every passed run's reports are kept, so those 500 runs take about 20 MB, and 50 MB of disk. A query needs up to 200 bytes for each evaluation of its largest decision, and room for its reply, which for GAPS can be over 30 MB. An open run needs up to 20 MB. If the server hasn't that much to spare, it resets that connection.
 
@@ -126,6 +126,7 @@ RECALL reads every saved run, and other saves wait for it. Among a million runs,
 **Reports**
 - A report's letters are read as they were sent, and its run keeps it only if some inputs make its own build's expression evaluate just those conditions, with those values and that outcome.
 - Such a report is never called a contradiction. It's kept if it has a letter for each condition and the run has room.
+- Each report that's refused adds one to its run's `rejected=`, and END saves that count.
 
 **Saving**
 - An upload is accepted only if its build then has that expression, with the same conditions. That a good one is accepted is only tested.
@@ -147,18 +148,24 @@ RECALL reads every saved run, and other saves wait for it. Among a million runs,
 **Signing off**
 - WITHDRAW is accepted exactly for a standing run of an unsigned build. That run then counts for nothing, and every other run's reports count as before.
 - SIGN's check passes an unsigned build exactly when it has no gaps. A build has none when it's signed, whatever was saved during the check. The number in `ERR gaps`, and that SIGN gets `conflict` only if its own build changed, are only tested.
+- SIGN signs only if the sum of `rejected=` over the build's standing runs is, at that moment, the number that the signer gave. If it is, and the build hasn't changed since its check, it's signed. Reading that number, and the one in `ERR rejected`, are only tested.
 - No command changes anything that's saved about a signed build. That its listings depend on nothing else is only tested.
 - GAPS finds at least one line for a decision exactly when it has a gap. That each gap gets a line, what the lines say, and the pages are only tested.
-- An accepted WITHDRAW, JUSTIFY or SIGN adds one entry to the end of its build's log, which says what was done, and changes no other build.
+- An accepted WITHDRAW, JUSTIFY, RETRACT or SIGN adds one entry to the end of its build's log, which says what was done, and changes no other build.
 - JUSTIFY refuses a condition that was covered when it began to check. That it accepts an uncovered one, and notices a pair that's saved during the check, is only tested.
+- RETRACT is accepted exactly for a condition of an unsigned build that has a justification, and removes just that one. Whatever commands come later, the condition only gets another from a newer JUSTIFY.
 
 **Recalling**
 - A recall never withdraws another rig's run, or one that ended before `since`.
 - It withdraws all of that rig's standing runs from `since` on in unsigned builds, and no others, and lists each once, by build and then by run number.
 - Each gets a new `withdrew` entry in its own build's log, with the same reason, reviewer and time, and nothing else changes. The order of the entries' numbers, and the reply's text, are only tested.
+- Each of the rig's standing runs from `since` on that isn't withdrawn is counted once, under its own signed build, and no other run is counted. The order of those builds, and the text of their lines, are only tested.
 - It's `missing` exactly when no saved run has that rig's name. Otherwise it's refused exactly when there are over 10,000 runs to withdraw. A refused recall changes nothing.
 - These rules go by the rig's name and the time that were saved with each run. That END saves the right name and time is only tested.
 - Reading `since`, and that a recall is saved whole or not at all when the server is killed, are only tested too.
+
+**Errors**
+- The reply to a refused request has no control code, whatever it quotes. That those are just the codes that are listed above, that the rest of the reply is kept, and that a reason with one is refused, are only tested.
 
 **Where the proofs stop.** They take an expression to be whatever the parser makes of the saved text, and assume that the store's tables work as documented, and hold only what this server's commands saved. They say nothing of a request that crashes partway (a panic). They don't follow a run from one request to the next, which is why END checks its evidence again.
 
