@@ -16,9 +16,13 @@ const tokens = """
   jenkins 3 ci-0123456789abcdef
   """
 
-// Starts the server, and signs in the connections "reviewer", "rig" and "ci".
-fn with_server(scenario: fn()) {
-  scenarios.run(main, settings: arguments, files: [("tokens", tokens)], () => {
+// Starts the server, and signs in the connections "reviewer", "rig" and "ci". `saved` has the files
+// that are in its data folder beforehand.
+fn with_server(tokens_file: Str = tokens, saved: [(Str, [u8])] = [], scenario: fn()) {
+  paths = saved.map(((name, _)) => "data/{name}")
+  var files: List<(Str, [u8])> = [("tokens", tokens_file)]
+  for at, (_, contents) in saved { files.push((paths[at], contents)) }
+  scenarios.run(main, settings: arguments, files: files, () => {
     for connection in ["reviewer", "rig", "ci"] { sign_in(connection) }
     scenario()
   })
@@ -126,10 +130,15 @@ test "a test whose END is lost or garbled doesn't get the next test's verdict" {
 
 // ## Reviewing
 
-// Streams a whole run of the decision `pace`, and returns the reply to its END.
-fn run_test(rig: Str, build: Str, name: Str, reports: [Str], verdict: Str) -> Text {
-  lines = reports.map(report => "EVAL pace {report}\n").join("")
+// Streams a whole run, and returns the reply to its END. A report is written as in "pace TF T".
+fn run_test(rig: Str, build: Str, name: Str, reports: [Text], verdict: Str) -> Text {
+  lines = reports.map(report => "EVAL {report}\n").join("")
   send(rig, "BEGIN {build} {name}\n{lines}END {verdict}").lines().last() else ""
+}
+
+// Runs a test that only reports the decision `pace`, so a report is written as in "TF T".
+fn run_pace(rig: Str, build: Str, name: Str, reports: [Str], verdict: Str) -> Text {
+  run_test(rig, build, name, reports.map(report => "pace {report}"), verdict)
 }
 
 fn upload_pace(build: Str) {
@@ -140,9 +149,9 @@ test "two passing tests of one build make a pair, which later runs don't change"
   with_server(() => {
     upload_pace("v1")
     _ = send("ci", "DECISION v1 alarm low")
-    expect run_test("rig", "v1", "brady", ["TF T"], "passed") == "OK 1"
-    expect run_test("rig", "v1", "sinus", ["TT F"], "passed") == "OK 2"
-    expect run_test("rig", "v1", "again", ["TT F", "TF T"], "passed") == "OK 3"
+    expect run_pace("rig", "v1", "brady", ["TF T"], "passed") == "OK 1"
+    expect run_pace("rig", "v1", "sinus", ["TT F"], "passed") == "OK 2"
+    expect run_pace("rig", "v1", "again", ["TT F", "TF T"], "passed") == "OK 3"
     expect send("reviewer", "COVERAGE v1") == "OK 3\nv1 1/3\nalarm 0/1\npace 1/2"
     expect send("reviewer", "SHOW v1 pace") == """
       OK 3
@@ -166,12 +175,12 @@ test "a pair stays the same when a later run, or a restart, offers another" {
   with_server(() => {
     _ = send("ci", "DECISION v1 pace a && (b || c)")
     (first, second) = each(("TT- T", "TFT T"), ("TFT T", "TT- T"))
-    for _ in 0..3 { _ = run_test("rig", "v1", "idle", [], "passed") }
-    for report in [first, "F-- F"] { _ = run_test("rig", "v1", "t", [report], "passed") }
+    for _ in 0..3 { _ = run_pace("rig", "v1", "idle", [], "passed") }
+    for report in [first, "F-- F"] { _ = run_pace("rig", "v1", "t", [report], "passed") }
     pair = "covered {first} run=4 test=t / F-- F run=5 test=t"
     expect status_of("v1", "a") == pair
 
-    expect run_test("rig", "v1", "later", [second, "F-- F", first], "passed") == "OK 6"
+    expect run_pace("rig", "v1", "later", [second, "F-- F", first], "passed") == "OK 6"
     expect status_of("v1", "a") == pair
     cut_power_and_restart()
     expect status_of("v1", "a") == pair
@@ -181,11 +190,11 @@ test "a pair stays the same when a later run, or a restart, offers another" {
 test "a pair isn't completed by another build, a failed or unfinished test, or a rejected report" {
   with_server(() => {
     for build in ["v1", "v10"] { upload_pace(build) }
-    expect run_test("rig", "v1", "brady", ["TF T"], "passed") == "OK 1"
-    expect run_test("rig", "v10", "other", ["TT F"], "passed") == "OK 1"
-    expect run_test("rig", "v1", "flaky", ["TT F", "TF T"], "failed") == "OK 2"
-    expect run_test("rig", "v1", "flaky", [], "passed") == "OK 3"
-    expect run_test("rig", "v1", "wrong", ["FF F"], "passed") == "OK 4"
+    expect run_pace("rig", "v1", "brady", ["TF T"], "passed") == "OK 1"
+    expect run_pace("rig", "v10", "other", ["TT F"], "passed") == "OK 1"
+    expect run_pace("rig", "v1", "flaky", ["TT F", "TF T"], "failed") == "OK 2"
+    expect run_pace("rig", "v1", "flaky", [], "passed") == "OK 3"
+    expect run_pace("rig", "v1", "wrong", ["FF F"], "passed") == "OK 4"
     for rig in ["rig-slow", "rig-lost"] {
       sign_in(rig)
       expect send(rig, "BEGIN v1 t\nEVAL pace TT F") == "OK\nOK"
@@ -203,7 +212,7 @@ test "a pair isn't completed by another build, a failed or unfinished test, or a
 test "suggestions share their combinations, and running them covers the decision" {
   with_server(() => {
     _ = send("ci", "DECISION v1 pace a && (b || c) || a && b && dead")
-    expect run_test("rig", "v1", "broken", ["TT-- T"], "failed") == "OK 1"
+    expect run_pace("rig", "v1", "broken", ["TT-- T"], "failed") == "OK 1"
     expect send("reviewer", "SHOW v1 pace") == """
       OK 5
       a && (b || c) || a && b && dead
@@ -212,7 +221,7 @@ test "suggestions share their combinations, and running them covers the decision
       c uncovered TFF- F needed / TFT- T needed
       dead uncovered impossible
       """
-    expect run_test("rig", "v1", "new", ["F--- F", "TFT- T", "TFF- F", "TT-- T"], "passed")
+    expect run_pace("rig", "v1", "new", ["F--- F", "TFT- T", "TFF- F", "TT-- T"], "passed")
       == "OK 2"
     expect send("reviewer", "COVERAGE v1") == "OK 2\nv1 3/4\npace 3/4"
   })
@@ -227,7 +236,7 @@ test "a condition whose search gave up isn't called impossible" {
     expect send("reviewer", "GAPS v1").lines()[1] == "pace a uncovered unsolved"
 
     skipped = "-".repeat(13)
-    expect run_test("rig", "v1", "t", ["F-{skipped} F", "TT{skipped} T"], "passed") == "OK 1"
+    expect run_pace("rig", "v1", "t", ["F-{skipped} F", "TT{skipped} T"], "passed") == "OK 1"
     expect status_of("v1", "a").starts_with("covered ")
   })
 }
@@ -249,9 +258,9 @@ test "builds and runs are listed in order, from where the last page ended" {
     expect send("reviewer", "BUILDS") == "OK 3\nv1\nv10\nv2"
     expect send("reviewer", "BUILDS v1") == "OK 2\nv10\nv2"
 
-    _ = run_test("rig", "v1", "brady", ["TF T", "TF T", "TF F"], "passed")
-    _ = run_test("rig", "v1", "noise", [], "failed")
-    _ = run_test("rig", "v2", "other", [], "passed")
+    _ = run_pace("rig", "v1", "brady", ["TF T", "TF T", "TF F"], "passed")
+    _ = run_pace("rig", "v1", "noise", [], "failed")
+    _ = run_pace("rig", "v2", "other", [], "passed")
     expect runs_without_times("RUNS v1") == [
       "OK 2",
       "1 passed test=brady rig=bench accepted=2 rejected=1",
@@ -291,9 +300,9 @@ fn with_firmware(scenario: fn()) {
       expect send("ci", "DECISION {build} safe a || a && b") == "OK a b"
     }
 
-    expect run_test("rig", "fw", "brady", ["TF T", "F- F"], "passed") == "OK 1"
-    expect run_test("rig", "fw", "noise", ["TF T"], "failed") == "OK 2"
-    expect run_test("rig", "fw", "rest", ["TF T"], "passed") == "OK 3"
+    expect run_pace("rig", "fw", "brady", ["TF T", "F- F"], "passed") == "OK 1"
+    expect run_pace("rig", "fw", "noise", ["TF T"], "failed") == "OK 2"
+    expect run_pace("rig", "fw", "rest", ["TF T"], "passed") == "OK 3"
     _ = send("rig", "BEGIN fw sense\nEVAL pace TT F\nEVAL safe T- T\nEVAL safe F- F")
     expect send("rig", "END passed") == "OK 4"
     scenario()
@@ -328,7 +337,7 @@ test "an evaluation that's reported again after a withdrawal is as old as its ne
   with_firmware(() => {
     expect send("reviewer", "WITHDRAW fw 3 loose probe\nWITHDRAW fw 1 loose probe") == "OK 1\nOK 2"
     expect status_of("fw", "sensed") == "uncovered TF T needed / TT F run=4 test=sense"
-    expect run_test("rig", "fw", "again", ["TF T"], "passed") == "OK 5"
+    expect run_pace("rig", "fw", "again", ["TF T"], "passed") == "OK 5"
     expect status_of("fw", "sensed") == "covered TT F run=4 test=sense / TF T run=5 test=again"
   })
 }
@@ -376,7 +385,7 @@ test "a reason can be written in Swedish" {
 
 test "each build has its own log, which anyone can read from where the last page ended" {
   with_firmware(() => {
-    expect run_test("rig", "fw2", "t", ["TF T", "TT F"], "passed") == "OK 1"
+    expect run_pace("rig", "fw2", "t", ["TF T", "TT F"], "passed") == "OK 1"
     expect send("reviewer", "WITHDRAW fw 1 loose probe") == "OK 1"
     expect send("bo", "WITHDRAW fw 4 wrong image") == "OK 2"
     expect send("rig", "LOG fw2") == "OK 0"
@@ -444,7 +453,7 @@ test "a condition can be justified however long its name is" {
 test "a pair wins over a justification, until a withdrawal uncovers the condition" {
   with_firmware(() => {
     justify_firmware()
-    expect run_test("rig", "fw", "idle", ["F- F"], "passed") == "OK 5"
+    expect run_pace("rig", "fw", "idle", ["F- F"], "passed") == "OK 5"
     expect status_of("fw", "due") == "covered TF T run=3 test=rest / F- F run=5 test=idle"
     expect send("reviewer", "COVERAGE fw")
       == "OK 3\nfw 3/4 justified=1\npace 2/2\nsafe 1/2 justified=1"
@@ -496,7 +505,7 @@ test "a retracted justification leaves a gap again, until the condition is justi
 test "a justification that's retracted while it's covered doesn't come back with a withdrawal" {
   with_firmware(() => {
     justify_firmware()
-    expect run_test("rig", "fw", "idle", ["F- F"], "passed") == "OK 5"
+    expect run_pace("rig", "fw", "idle", ["F- F"], "passed") == "OK 5"
     expect send("reviewer", "RETRACT fw pace due now tested") == "OK 5"
     expect status_of("fw", "due").starts_with("covered ")
     expect send("reviewer", "WITHDRAW fw 5 wrong image") == "OK 6"
@@ -562,7 +571,7 @@ test "a build with gaps isn't signed" {
 
     // A condition that's both justified and covered doesn't make up for another.
     expect send("reviewer", "JUSTIFY fw pace due why") == "OK 2"
-    expect run_test("rig", "fw", "idle", ["F- F"], "passed") == "OK 5"
+    expect run_pace("rig", "fw", "idle", ["F- F"], "passed") == "OK 5"
     expect send("reviewer", "SIGN fw\nSIGN fw2") == "ERR gaps 1\nERR gaps 4"
   })
 }
@@ -578,8 +587,8 @@ test "a build isn't signed while a standing run has rejected reports" {
 
     // Those of a failed run, a withdrawn run or another build don't count.
     upload_pace("v10")
-    expect run_test("rig", "v10", "t", ["TT T"], "passed") == "OK 1"
-    expect run_test("rig", "v1", "t", ["TF T"], "failed") == "OK 2"
+    expect run_pace("rig", "v10", "t", ["TT T"], "passed") == "OK 1"
+    expect run_pace("rig", "v1", "t", ["TF T"], "failed") == "OK 2"
     _ = send("rig", "{covering}\nEND passed")
     expect send("reviewer", "WITHDRAW v1 1 wrong image\nSIGN v1") == "OK 1\nOK 2"
   })
@@ -588,11 +597,11 @@ test "a build isn't signed while a standing run has rejected reports" {
 test "a signer accepts rejected reports by giving their exact sum, once there are no gaps" {
   with_server(() => {
     upload_pace("v1")
-    expect run_test("rig", "v1", "t", ["TF T", "F- F", "TT T", "TT T"], "passed") == "OK 1"
+    expect run_pace("rig", "v1", "t", ["TF T", "F- F", "TT T", "TT T"], "passed") == "OK 1"
     expect send("reviewer", "SIGN v1\nSIGN v1 rejected=2") == "ERR gaps 1\nERR gaps 1"
     expect send("reviewer", "SIGN v9 rejected=2") == "ERR missing there's no build v9"
 
-    expect run_test("rig", "v1", "t", ["TT F", "F- T"], "passed") == "OK 2"
+    expect run_pace("rig", "v1", "t", ["TT F", "F- T"], "passed") == "OK 2"
     for wrong in ["0", "2", "4", "18446744073709551619"] {
       expect send("reviewer", "SIGN v1 rejected={wrong}") == "ERR rejected 3"
     }
@@ -631,7 +640,7 @@ test "a signed build refuses every change, even the END of a run that was open" 
       expect send(who, request) == "ERR signed fw has been signed"
     }
 
-    expect run_test("rig", "fw2", "late", [], "passed") == "OK 1"
+    expect run_pace("rig", "fw2", "late", [], "passed") == "OK 1"
     expect status_of("fw2", "due") == "uncovered F- F needed / TF T needed"
     expect firmware_listings() == listings
   })
@@ -640,7 +649,7 @@ test "a signed build refuses every change, even the END of a run that was open" 
 test "a whole review survives a kill" {
   with_firmware(() => {
     justify_firmware()
-    expect run_test("rig", "fw", "idle", ["F- F"], "passed") == "OK 5"
+    expect run_pace("rig", "fw", "idle", ["F- F"], "passed") == "OK 5"
     expect send("bo", "WITHDRAW fw 5 wrong image") == "OK 5"
     expect send("reviewer", "SIGN fw") == "OK 6"
     listings = firmware_listings()
@@ -808,7 +817,7 @@ test "a recall goes by each run's own time, to the millisecond, even if the cloc
     upload_pace("v1")
     for step in [0s, -10m, 20m] {
       scenarios.move_clock(step)
-      _ = run_test("rig", "v1", "t", [], "passed")
+      _ = run_pace("rig", "v1", "t", [], "passed")
     }
 
     first = time.parse(times_in("RUNS v1", "ended=")[0]) else panic("RUNS gave no time")
@@ -821,7 +830,7 @@ test "a recall lists builds in BUILDS's order, and runs by their numbers" {
   with_server(() => {
     for (build, runs) in [("v2", 1), ("v10", 1), ("v1", 11)] {
       upload_pace(build)
-      for _ in 0..runs { _ = run_test("rig", build, "t", [], "passed") }
+      for _ in 0..runs { _ = run_pace("rig", build, "t", [], "passed") }
     }
 
     in_v1 = List.filled_by(11, i => "v1 {i + 1} entry={i + 1}").join("\n")
@@ -849,11 +858,10 @@ test "an unknown rig's name isn't sent back with a control code in it" {
 
 test "a rig can be recalled by any name that the tokens file can give it" {
   name = each("bänk-7", "r".repeat(255))
-  listed = "{tokens}\n{name} 2 odd-0123456789abcdef"
-  scenarios.run(main, settings: arguments, files: [("tokens", listed)], () => {
-    for connection in ["reviewer", "odd", "ci"] { sign_in(connection) }
+  with_server(tokens_file: "{tokens}\n{name} 2 odd-0123456789abcdef", () => {
+    sign_in("odd")
     upload_pace("v1")
-    expect run_test("odd", "v1", "t", [], "passed") == "OK 1"
+    expect run_pace("odd", "v1", "t", [], "passed") == "OK 1"
     expect send("reviewer", "RUNS v1").contains(" rig={name} ")
     expect send("reviewer", "RECALL {name} {long_ago} why") == "OK 1\nv1 1 entry=1"
   })
@@ -865,7 +873,7 @@ test "a recall names a signed build but leaves it alone, and withdraws the rig's
     expect send("reviewer", "SIGN fw") == "OK 5"
     listings = firmware_listings()
     expect send("bo", "RECALL bench {long_ago} drift") == "OK 1\nfw signed runs=2"
-    expect run_test("rig", "fw2", "t", ["TF T"], "passed") == "OK 1"
+    expect run_pace("rig", "fw2", "t", ["TF T"], "passed") == "OK 1"
     expect send("bo", "RECALL bench {long_ago} drift") == "OK 2\nfw2 1 entry=1\nfw signed runs=2"
     expect firmware_listings() == listings
   })
@@ -883,7 +891,7 @@ test "a recall counts just that rig's runs from that time on in each signed buil
       upload_pace(build)
       for rig in rigs {
         scenarios.wait(1s)
-        _ = run_test(rig, build, "t", ["TF T", "TT F", "F- F"], "passed")
+        _ = run_pace(rig, build, "t", ["TF T", "TT F", "F- F"], "passed")
       }
 
       expect send("reviewer", "SIGN {build}") == "OK 1"
@@ -905,7 +913,7 @@ fn with_recalled_rig(scenario: fn()) {
   with_drifting_rig(since => {
     justify_firmware()
     expect send("reviewer", "SIGN fw\nRECALL bench-7 {since} drift") == "OK 5\n{drifted_runs}"
-    expect run_test("seven", "fw2", "sense", ["TT F"], "passed") == "OK 7"
+    expect run_pace("seven", "fw2", "sense", ["TT F"], "passed") == "OK 7"
     expect send("reviewer", "RECALL bench-7 {long_ago} scrapped").ends_with("fw2 7 entry=5")
     scenario()
   })
@@ -973,9 +981,9 @@ fn justify_and_retract_fw3() {
 
 fn sign_fw3() {
   expect send("reviewer", "JUSTIFY fw3 pace sensed no sensing") == "OK 5"
-  expect run_fw3(["pace TF T", "pace F- F", "pace TT F", "pace TT T", "rate T T"], "passed")
-    == "OK 2"
-  expect run_fw3(["pace TT T"], "failed") == "OK 3"
+  reports: List<Text> = ["pace TF T", "pace F- F", "pace TT F", "pace TT T", "rate T T"]
+  expect run_test("eight", "fw3", "t", reports, "passed") == "OK 2"
+  expect run_pace("eight", "fw3", "t", ["TT T"], "failed") == "OK 3"
   expect totals().ends_with("fw3 2/2")
   for request in ["SIGN fw3", "SIGN fw3 rejected=1", "SIGN fw3 rejected=3"] {
     expect send("reviewer", request) == "ERR rejected 2"
@@ -990,19 +998,13 @@ fn sign_fw3() {
   expect totals().ends_with("fw3 0/2")
   expect send("reviewer", "SIGN fw3\nSIGN fw3 rejected=2") == "ERR gaps 2\nERR gaps 2"
 
-  expect run_fw3(["pace TF T", "pace F- F", "pace TT F"], "passed") == "OK 4"
+  expect run_pace("eight", "fw3", "t", ["TF T", "F- F", "TT F"], "passed") == "OK 4"
   expect send("reviewer", "SIGN fw3 rejected=2") == "ERR rejected 0"
-  expect run_fw3(["pace F- F", "pace F- T"], "passed") == "OK 5"
+  scenarios.wait(1s)  // so that a recall can begin between runs 4 and 5
+  expect run_pace("eight", "fw3", "t", ["F- F", "F- T"], "passed") == "OK 5"
   expect send("reviewer", "SIGN fw3\nSIGN fw3 rejected=1") == "ERR rejected 1\nOK 8"
   expect totals().ends_with("fw3 2/2 signed")
   expect log_without_times("LOG fw3 7") == ["OK 1", "8 signed by=astrid at=TIME"]
-}
-
-// bench-8 sends a run, a second after the last. Returns the reply to its END.
-fn run_fw3(reports: [Str], verdict: Str) -> Text {
-  scenarios.wait(1s)
-  _ = send("eight", "BEGIN fw3 t\nEVAL {reports.join("\nEVAL ")}")
-  send("eight", "END {verdict}")
 }
 
 // ## Older data
@@ -1014,18 +1016,8 @@ const data_before_review = embed "before_review/"
 // which `shipped` was then signed and `draft` wasn't.
 const data_before_retract = embed "before_retract/"
 
-fn with_data(saved: [(Str, [u8])], scenario: fn()) {
-  paths = saved.map(((name, _)) => "data/{name}")
-  var files: List<(Str, [u8])> = [("tokens", tokens)]
-  for at, (_, contents) in saved { files.push((paths[at], contents)) }
-  scenarios.run(main, settings: arguments, files: files, () => {
-    for connection in ["reviewer", "rig"] { sign_in(connection) }
-    scenario()
-  })
-}
-
 test "older data gives the same answers, and knows only each evaluation's first reporter" {
-  with_data(data_before_review, () => {
+  with_server(saved: data_before_review, () => {
     expect send("reviewer", "COVERAGE fw\nSHOW fw pace\nRUNS fw\nLOG fw") == """
       OK 3
       fw 3/4
@@ -1044,7 +1036,7 @@ test "older data gives the same answers, and knows only each evaluation's first 
       """
     expect send("reviewer", "WITHDRAW fw 1 loose probe") == "OK 1"
     expect send("reviewer", "COVERAGE fw") == "OK 3\nfw 1/4\npace 0/2\nsafe 1/2"
-    expect run_test("rig", "fw", "again", ["TF T"], "passed") == "OK 5"
+    expect run_pace("rig", "fw", "again", ["TF T"], "passed") == "OK 5"
     expect send("reviewer", "COVERAGE fw") == "OK 3\nfw 2/4\npace 1/2\nsafe 1/2"
 
     // Older runs can be recalled too, and these all ended in the same millisecond.
@@ -1054,7 +1046,7 @@ test "older data gives the same answers, and knows only each evaluation's first 
 }
 
 test "a build that an older version signed over a rejected report stays as it was" {
-  with_data(data_before_retract, () => {
+  with_server(saved: data_before_retract, () => {
     expect send("reviewer", "SIGN shipped") == "ERR signed shipped has been signed"
     expect send("reviewer", "COVERAGE shipped\nSHOW shipped pace\nRUNS shipped\nLOG shipped") == """
       OK 2
@@ -1076,13 +1068,13 @@ test "a build that an older version signed over a rejected report stays as it wa
 }
 
 test "the rejected reports that an older version saved have to be accepted" {
-  with_data(data_before_retract, () => {
+  with_server(saved: data_before_retract, () => {
     expect send("reviewer", "SIGN draft\nSIGN draft rejected=1") == "ERR rejected 1\nOK 3"
   })
 }
 
 test "a justification that an older version saved can be retracted" {
-  with_data(data_before_retract, () => {
+  with_server(saved: data_before_retract, () => {
     expect send("reviewer", "RETRACT draft pace sensed fel beslut") == "OK 3"
     expect send("reviewer", "COVERAGE draft") == "OK 2\ndraft 1/2\npace 1/2"
   })
@@ -1260,7 +1252,7 @@ test "rigs that end at once each get their own number, and their own verdict" {
       only: [],
       () => tasks.map(
         runs,
-        ((name, report, verdict)) => run_test("rig-{name}", "v1", name, [report], verdict),
+        ((name, report, verdict)) => run_pace("rig-{name}", "v1", name, [report], verdict),
       ),
     )
     expect replies.sorted() == ["OK 1", "OK 2", "OK 3"]
@@ -1271,7 +1263,7 @@ test "rigs that end at once each get their own number, and their own verdict" {
 test "whatever fails, a run is saved whole or not at all, and a confirmed one is kept" {
   with_server(() => {
     upload_pace("v1")
-    reply = simulate(() => run_test("rig", "v1", "all", ["TF T", "TT F", "F- F"], "passed"))
+    reply = simulate(() => run_pace("rig", "v1", "all", ["TF T", "TT F", "F- F"], "passed"))
     cut_power_and_restart()
 
     saved = (runs_without_times("RUNS v1")[0], send("reviewer", "COVERAGE v1"))
@@ -1320,7 +1312,7 @@ test "whatever arrives with SIGN, a signed build has no gaps, and its log ends t
 test "whatever arrives with SIGN, a signed build has just the rejected reports that were accepted" {
   with_firmware(() => {
     justify_firmware()
-    expect run_test("rig", "fw", "t", ["TT T"], "passed") == "OK 5"
+    expect run_pace("rig", "fw", "t", ["TT T"], "passed") == "OK 5"
     _ = send("rig", "BEGIN fw late\nEVAL pace TT T\nEVAL pace TT T")
     (sign, accepted) = each(("SIGN fw", 0), ("SIGN fw rejected=1", 1), ("SIGN fw rejected=3", 3))
     requests = [("reviewer", sign), ("bo", "WITHDRAW fw 5 why"), ("rig", "END passed")]
