@@ -485,10 +485,10 @@ fn send_to_slow_disk(connection: Str, request: Str) {
 
 test "a retracted justification leaves a gap again, until the condition is justified anew" {
   with_firmware(() => {
-    unjustified = listings_of("fw")[..5]  // All but the log.
+    unjustified = listings_without_log("fw")
     expect send("reviewer", "JUSTIFY fw safe b dead code\nJUSTIFY fw safe b sorry") == "OK 1\nOK 2"
     expect send("bo", "RETRACT fw safe b fel beslut") == "OK 3"
-    expect listings_of("fw")[..5] == unjustified
+    expect listings_without_log("fw") == unjustified
     expect send("reviewer", "SIGN fw") == "ERR gaps 1"
     expect log_without_times("LOG fw") == [
       "OK 3",
@@ -554,14 +554,16 @@ test "gaps are the conditions that are neither covered nor justified" {
 
 // ## Signing
 
-// Everything that can be read about a build.
-fn listings_of(build: Str) -> List<Text> {
-  ["COVERAGE _", "SHOW _ pace", "SHOW _ safe", "GAPS _", "RUNS _", "LOG _"].map(
-    request => send("ci", request.replace("_", build))
-  )
+// Everything that can be read about each of these builds, beginning with its COVERAGE.
+fn listings_of(builds: [Str]) -> List<Text> {
+  builds.flat_map(build => listings_without_log(build) + [send("ci", "LOG {build}")])
 }
 
-fn firmware_listings() -> List<Text> { listings_of("fw") }
+fn listings_without_log(build: Str) -> List<Text> {
+  coverage = send("ci", "COVERAGE {build}")
+  decisions = coverage.lines()[2..].map(line => send("ci", "SHOW {build} {line.cut(' ').0}"))
+  [coverage] + decisions + [send("ci", "GAPS {build}"), send("ci", "RUNS {build}")]
+}
 
 test "a build with gaps isn't signed" {
   with_firmware(() => {
@@ -617,7 +619,7 @@ test "a signed build refuses every change, even the END of a run that was open" 
     justify_firmware()
     expect send("rig", "BEGIN fw late\nEVAL pace F- F") == "OK\nOK"
     expect send("reviewer", "SIGN fw") == "OK 5"
-    listings = firmware_listings()
+    listings = listings_of(["fw"])
     expect listings[0] == justified_coverage.replace("justified=2", "justified=2 signed")
 
     for (who, request) in [
@@ -642,7 +644,7 @@ test "a signed build refuses every change, even the END of a run that was open" 
 
     expect run_pace("rig", "fw2", "late", [], "passed") == "OK 1"
     expect status_of("fw2", "due") == "uncovered F- F needed / TF T needed"
-    expect firmware_listings() == listings
+    expect listings_of(["fw"]) == listings
   })
 }
 
@@ -652,11 +654,11 @@ test "a whole review survives a kill" {
     expect run_pace("rig", "fw", "idle", ["F- F"], "passed") == "OK 5"
     expect send("bo", "WITHDRAW fw 5 wrong image") == "OK 5"
     expect send("reviewer", "SIGN fw") == "OK 6"
-    listings = firmware_listings()
+    listings = listings_of(["fw"])
 
     scenarios.kill()
     restart()
-    expect firmware_listings() == listings
+    expect listings_of(["fw"]) == listings
     sign_in("rig-2")
     expect send("rig-2", "BEGIN fw late\nLOG fw2") == "ERR signed fw has been signed\nOK 0"
     entries: List<Text> = [
@@ -730,13 +732,14 @@ fn with_drifting_rig(scenario: fn(Str)) {
     }
 
     expect send("reviewer", "WITHDRAW fw2 6 wrong image") == "OK 1"
-    expect totals() == "fw2 3/4, fw3 1/2"
+    expect totals_of(["fw2", "fw3"]) == "fw2 3/4, fw3 1/2"
     scenario(times_in("RUNS fw3", "ended=")[0])
   })
 }
 
-fn totals() -> Text {
-  ["fw2", "fw3"].map(build => copy send("ci", "COVERAGE {build}").lines()[1]).join(", ")
+// The first line of each build's COVERAGE, as in "fw2 3/4, fw3 1/2".
+fn totals_of(builds: [Str]) -> Text {
+  builds.map(build => copy send("ci", "COVERAGE {build}").lines()[1]).join(", ")
 }
 
 fn times_in(request: Str, label: Str) -> List<Text> {
@@ -747,9 +750,6 @@ fn verdicts_of(build: Str) -> Text {
   send("ci", "RUNS {build}").lines()[1..].map(line => line.words().list()[1]).join(" ")
 }
 
-// Everything that can be read about `fw2` and `fw3`.
-fn drift_listings() -> List<Text> { ["fw2", "fw3"].flat_map(build => listings_of(build)) }
-
 const drifted_runs = "OK 3\nfw2 2 entry=2\nfw2 5 entry=3\nfw3 1 entry=1"
 
 test "a recall withdraws a rig's standing runs from a time on, in each build" {
@@ -757,7 +757,7 @@ test "a recall withdraws a rig's standing runs from a time on, in each build" {
     sent = Clock.now()
     expect send("bo", "RECALL bench-7 {since} failed calibration") == drifted_runs
     confirmed = Clock.now()
-    expect totals() == "fw2 1/4, fw3 0/2"
+    expect totals_of(["fw2", "fw3"]) == "fw2 1/4, fw3 0/2"
     expect verdicts_of("fw2") == "passed withdrawn passed failed withdrawn withdrawn"
     expect status_of("fw2", "due") == "covered F- F run=1 test=idle / TF T run=3 test=rest"
     expect log_without_times("LOG fw2 1") == [
@@ -774,7 +774,7 @@ test "a recall withdraws a rig's standing runs from a time on, in each build" {
 
 test "a recall that's refused, or finds nothing, saves nothing" {
   with_drifting_rig(since => {
-    listings = drift_listings()
+    listings = listings_of(["fw2", "fw3"])
     (who, request, reply) = each(
       ("bo", "RECALL bench-77 SINCE typo", "ERR missing"),
       ("bo", "RECALL bench- SINCE typo", "ERR missing"),
@@ -788,7 +788,7 @@ test "a recall that's refused, or finds nothing, saves nothing" {
     )
     sign_in("{who}-2")
     expect send("{who}-2", request.replace("SINCE", since)).starts_with(reply)
-    expect drift_listings() == listings
+    expect listings_of(["fw2", "fw3"]) == listings
   })
 }
 
@@ -799,16 +799,16 @@ test "a recalled rig goes on, and can be recalled again after a restart without 
     expect send("seven", "BEGIN fw2 sense\nEVAL pace TT F") == "OK\nOK"
     expect send("bo", recall) == "OK 0"
     expect send("seven", "END passed") == "OK 7"
-    expect totals() == "fw2 2/4, fw3 0/2"
-    listings = drift_listings()
+    expect totals_of(["fw2", "fw3"]) == "fw2 2/4, fw3 0/2"
+    listings = listings_of(["fw2", "fw3"])
 
     scenarios.kill()
     scenarios.write_file("tokens", tokens.replace("bench-7 2 seven-0123456789abcdef\n", ""))
     restart()
-    expect drift_listings() == listings
+    expect listings_of(["fw2", "fw3"]) == listings
     expect send("reviewer", "RECALL bench-7 {long_ago} scrapped")
       == "OK 2\nfw2 1 entry=4\nfw2 7 entry=5"
-    expect totals() == "fw2 0/4, fw3 0/2"
+    expect totals_of(["fw2", "fw3"]) == "fw2 0/4, fw3 0/2"
   })
 }
 
@@ -871,11 +871,11 @@ test "a recall names a signed build but leaves it alone, and withdraws the rig's
   with_firmware(() => {
     justify_firmware()
     expect send("reviewer", "SIGN fw") == "OK 5"
-    listings = firmware_listings()
+    listings = listings_of(["fw"])
     expect send("bo", "RECALL bench {long_ago} drift") == "OK 1\nfw signed runs=2"
     expect run_pace("rig", "fw2", "t", ["TF T"], "passed") == "OK 1"
     expect send("bo", "RECALL bench {long_ago} drift") == "OK 2\nfw2 1 entry=1\nfw signed runs=2"
-    expect firmware_listings() == listings
+    expect listings_of(["fw"]) == listings
   })
 }
 
@@ -933,7 +933,7 @@ test "a build is justified, retracted, signed over a rejected report and then re
     justify_and_retract_fw3()
     sign_fw3()
 
-    listings = listings_of("fw3")
+    listings = listings_of(["fw3"])
     recall = "RECALL bench-8 {long_ago} felkalibrerad bänk"
     expect send("reviewer", recall) == "OK 2\nfw2 3 entry=6\nfw3 signed runs=2"
     expect send("reviewer", recall) == "OK 1\nfw3 signed runs=2"
@@ -941,19 +941,19 @@ test "a build is justified, retracted, signed over a rejected report and then re
     expect send("reviewer", "RECALL bench-8 {last} why") == "OK 1\nfw3 signed runs=1"
     expect send("reviewer", "RECALL bench-8 2100-01-01T00:00:00Z why") == "OK 0"
     expect send("reviewer", "RECALL bench-7 {long_ago} scrapped") == "OK 0"
-    expect listings_of("fw3") == listings
+    expect listings_of(["fw3"]) == listings
 
-    everything = firmware_listings() + drift_listings()
+    everything = listings_of(["fw", "fw2", "fw3"])
     scenarios.kill()
     restart()
-    expect firmware_listings() + drift_listings() == everything
+    expect listings_of(["fw", "fw2", "fw3"]) == everything
     expect log_without_times("LOG fw2 5")
       == ["OK 1", "6 withdrew 3 by=astrid at=TIME felkalibrerad bänk"]
   })
 }
 
 fn justify_and_retract_fw3() {
-  unjustified = listings_of("fw3")[..5]  // All but the log.
+  unjustified = listings_without_log("fw3")
   justify = "JUSTIFY fw3 pace due"
   expect send("reviewer", "{justify} lös kontakt på bänk 7") == "OK 2"
   expect status_of("fw3", "due") == "justified by=astrid lös kontakt på bänk 7"
@@ -971,7 +971,7 @@ fn justify_and_retract_fw3() {
   expect send("bo", retract) == "OK 4"
   expect log_without_times("LOG fw3")
     is ["OK 4", _, _, _, "4 retracted pace due by=bo at=TIME fel beslut"]
-  expect listings_of("fw3")[..5] == unjustified
+  expect listings_without_log("fw3") == unjustified
   expect send("reviewer", "SIGN fw3") == "ERR gaps 2"
   expect_refusals("reviewer", [retract, "RETRACT fw3 pace sensed never justified"], "conflict")
   expect_refusals("reviewer", ["RETRACT fw3 pace x typo"], "missing")
@@ -984,7 +984,7 @@ fn sign_fw3() {
   reports: List<Text> = ["pace TF T", "pace F- F", "pace TT F", "pace TT T", "rate T T"]
   expect run_test("eight", "fw3", "t", reports, "passed") == "OK 2"
   expect run_pace("eight", "fw3", "t", ["TT T"], "failed") == "OK 3"
-  expect totals().ends_with("fw3 2/2")
+  expect totals_of(["fw3"]) == "fw3 2/2"
   for request in ["SIGN fw3", "SIGN fw3 rejected=1", "SIGN fw3 rejected=3"] {
     expect send("reviewer", request) == "ERR rejected 2"
   }
@@ -993,9 +993,9 @@ fn sign_fw3() {
   expect log_without_times("LOG fw3")[0] == "OK 5"
 
   expect send("reviewer", "RETRACT fw3 pace sensed now tested") == "OK 6"
-  expect totals().ends_with("fw3 2/2")
+  expect totals_of(["fw3"]) == "fw3 2/2"
   expect send("reviewer", "WITHDRAW fw3 2 fel avbild") == "OK 7"
-  expect totals().ends_with("fw3 0/2")
+  expect totals_of(["fw3"]) == "fw3 0/2"
   expect send("reviewer", "SIGN fw3\nSIGN fw3 rejected=2") == "ERR gaps 2\nERR gaps 2"
 
   expect run_pace("eight", "fw3", "t", ["TF T", "F- F", "TT F"], "passed") == "OK 4"
@@ -1003,7 +1003,7 @@ fn sign_fw3() {
   scenarios.wait(1s)  // so that a recall can begin between runs 4 and 5
   expect run_pace("eight", "fw3", "t", ["F- F", "F- T"], "passed") == "OK 5"
   expect send("reviewer", "SIGN fw3\nSIGN fw3 rejected=1") == "ERR rejected 1\nOK 8"
-  expect totals().ends_with("fw3 2/2 signed")
+  expect totals_of(["fw3"]) == "fw3 2/2 signed"
   expect log_without_times("LOG fw3 7") == ["OK 1", "8 signed by=astrid at=TIME"]
 }
 
@@ -1352,7 +1352,7 @@ test "whatever fails, an entry is saved with its effect or not at all, and a con
     reply = simulate(() => send("bo", request))
     cut_power_and_restart()
 
-    was_saved = firmware_listings().any(listing => listing.contains(effect))
+    was_saved = listings_of(["fw"]).any(listing => listing.contains(effect))
     expect was_saved or reply != "OK 5"
     expect log_without_times("LOG fw 4").join("\n")
       == if was_saved { "OK 1\n{entry}" } else { "OK 0" }
@@ -1410,14 +1410,14 @@ test "whatever arrives with a recall, each run is withdrawn once, and never from
 
 test "whatever fails, a recall is saved whole or not at all, and a confirmed one is kept" {
   with_drifting_rig(since => {
-    listings = drift_listings()
+    listings = listings_of(["fw2", "fw3"])
     reply = simulate(() => send("bo", "RECALL bench-7 {since} drift"))
     cut_power_and_restart()
 
-    was_saved = totals() == "fw2 1/4, fw3 0/2"
+    was_saved = totals_of(["fw2", "fw3"]) == "fw2 1/4, fw3 0/2"
       and verdicts_of("fw2") == "passed withdrawn passed failed withdrawn withdrawn"
       and times_in("LOG fw2 1\nLOG fw3", "at=").size == 3
-    expect was_saved or (drift_listings() == listings and not reply.starts_with("OK"))
+    expect was_saved or (listings_of(["fw2", "fw3"]) == listings and not reply.starts_with("OK"))
   })
 }
 
@@ -1445,31 +1445,21 @@ test "a repeated upload isn't confirmed before the first is on disk" {
   })
 }
 
-test "a saved run, decision or entry is confirmed without waiting for the next one" {
-  with_server(() => {
+test "each kind of write is confirmed without waiting for the next one" {
+  with_drifting_rig(since => {
+    justify_firmware()
     upload_pace("v1")
     scenarios.set_disk_fault(:slow(2s))
     (who, lines, first_replies) = each(
-      ("rig", "BEGIN v1 a\nEND passed\nBEGIN v1 b\nEND passed", "OK\nOK 1"),
       ("ci", "DECISION v1 d a\nDECISION v1 e b", "OK a"),
+      ("rig", "BEGIN v1 a\nEND passed\nBEGIN v1 b\nEND passed", "OK\nOK 1"),
       ("reviewer", "JUSTIFY v1 pace due why\nJUSTIFY v1 pace sensed why", "OK 1"),
+      ("bo", "RETRACT fw safe b why\nRETRACT fw pace due why", "OK 5"),
+      ("bo", "WITHDRAW fw 3 why\nWITHDRAW fw2 1 why", "OK 5"),
+      ("bo", "RECALL bench-7 SINCE drift\nWITHDRAW fw2 1 why", drifted_runs),
+      ("bo", "SIGN fw\nWITHDRAW fw2 1 why", "OK 5"),
     )
-    expect send(who, lines) == first_replies
-  })
-}
-
-test "a recall is confirmed without waiting for the next write" {
-  with_drifting_rig(since => {
-    scenarios.set_disk_fault(:slow(2s))
-    expect send("bo", "RECALL bench-7 {since} drift\nWITHDRAW fw2 1 why") == drifted_runs
-  })
-}
-
-test "a retraction is confirmed without waiting for the next write" {
-  with_firmware(() => {
-    justify_firmware()
-    scenarios.set_disk_fault(:slow(2s))
-    expect send("bo", "RETRACT fw safe b why\nRETRACT fw pace due why") == "OK 5"
+    expect send(who, lines.replace("SINCE", since)) == first_replies
   })
 }
 
