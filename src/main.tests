@@ -1,57 +1,22 @@
 // These tests run the real main on a simulated network, disk and clock.
 import tasks
 import time
-import server/scenarios { close, power_loss, start, write_bytes }
+import server/scenarios { close, write_bytes }
 import ./model { Build, Inputs, is_pair }
+import ./scenes/helpers/builds {
+  drifted_runs, justified_coverage, justify_firmware, long_ago, run_pace, upload_pace,
+  with_drifting_rig, with_firmware,
+}
+import ./scenes/helpers/listings {
+  listings_of, listings_without_log, log_without_times, runs_without_times, status_of, times_in,
+  totals_of, verdicts_of,
+}
+import ./scenes/helpers/server {
+  arguments, cut_power_and_restart, restart, run_test, send, send_part, send_to_slow_disk, sign_in,
+  tokens, with_server,
+}
 
 with scenarios
-
-const arguments = ["--listen", "127.0.0.1:8090", "--tokens", "tokens"]
-const tokens = """
-  astrid 1 reviewer-0123456789abcdef
-  bo 1 bo-0123456789abcdef
-  bench 2 rig-0123456789abcdef
-  bench-7 2 seven-0123456789abcdef
-  bench-8 2 eight-0123456789abcdef
-  jenkins 3 ci-0123456789abcdef
-  """
-
-// Starts the server, and signs in the connections "reviewer", "rig" and "ci". `saved` has the files
-// that are in its data folder beforehand.
-fn with_server(tokens_file: Str = tokens, saved: [(Str, [u8])] = [], scenario: fn()) {
-  paths = saved.map(((name, _)) => "data/{name}")
-  var files: List<(Str, [u8])> = [("tokens", tokens_file)]
-  for at, (_, contents) in saved { files.push((paths[at], contents)) }
-  scenarios.run(main, settings: arguments, files: files, () => {
-    for connection in ["reviewer", "rig", "ci"] { sign_in(connection) }
-    scenario()
-  })
-}
-
-// Sends lines on the named connection, which stays open, and returns the replies.
-fn send(connection: Str, lines: Str) -> Text { send_part(connection, "{lines}\n").trim_end() }
-
-fn send_part(connection: Str, text: Str) -> Text {
-  write_bytes(connection, text, 10s).bytes().utf8_lossy()
-}
-
-// The start of the connection's name picks its token, so "rig-2" is a rig.
-fn sign_in(connection: Str) {
-  expect send(connection, "AUTH {connection.cut('-').0}-0123456789abcdef").starts_with("OK ")
-}
-
-fn cut_power_and_restart() {
-  power_loss()
-  restart()
-}
-
-fn restart() {
-  start([])
-  for connection in ["reviewer", "ci"] {
-    close(connection)
-    sign_in(connection)
-  }
-}
 
 // ## Decisions
 
@@ -129,21 +94,6 @@ test "a test whose END is lost or garbled doesn't get the next test's verdict" {
 }
 
 // ## Reviewing
-
-// Streams a whole run, and returns the reply to its END. A report is written as in "pace TF T".
-fn run_test(rig: Str, build: Str, name: Str, reports: [Text], verdict: Str) -> Text {
-  lines = reports.map(report => "EVAL {report}\n").join("")
-  send(rig, "BEGIN {build} {name}\n{lines}END {verdict}").lines().last() else ""
-}
-
-// Runs a test that only reports the decision `pace`, so a report is written as in "TF T".
-fn run_pace(rig: Str, build: Str, name: Str, reports: [Str], verdict: Str) -> Text {
-  run_test(rig, build, name, reports.map(report => "pace {report}"), verdict)
-}
-
-fn upload_pace(build: Str) {
-  expect send("ci", "DECISION {build} pace due && !sensed") == "OK due sensed"
-}
 
 test "two passing tests of one build make a pair, which later runs don't change" {
   with_server(() => {
@@ -241,15 +191,6 @@ test "a condition whose search gave up isn't called impossible" {
   })
 }
 
-// What SHOW says of one of the conditions of `pace`.
-fn status_of(build: Str, condition: Str) -> Text {
-  for line in send("reviewer", "SHOW {build} pace").lines()[2..] {
-    if line.strip_prefix("{condition} ") is some(status) { return status }
-  }
-
-  panic("SHOW left out {condition}")
-}
-
 test "builds and runs are listed in order, from where the last page ended" {
   with_server(() => {
     expect send("reviewer", "BUILDS") == "OK 0"
@@ -285,37 +226,7 @@ test "a run is listed with the time of its END" {
   })
 }
 
-fn runs_without_times(request: Str) -> List<Text> {
-  send("reviewer", request).lines().map(line => copy line.cut_text(" ended=").0)
-}
-
 // ## Withdrawing
-
-// The builds `fw` and `fw2` have the same two decisions, and `fw` has four runs.
-fn with_firmware(scenario: fn()) {
-  with_server(() => {
-    sign_in("bo")
-    for build in ["fw", "fw2"] {
-      upload_pace(build)
-      expect send("ci", "DECISION {build} safe a || a && b") == "OK a b"
-    }
-
-    expect run_pace("rig", "fw", "brady", ["TF T", "F- F"], "passed") == "OK 1"
-    expect run_pace("rig", "fw", "noise", ["TF T"], "failed") == "OK 2"
-    expect run_pace("rig", "fw", "rest", ["TF T"], "passed") == "OK 3"
-    _ = send("rig", "BEGIN fw sense\nEVAL pace TT F\nEVAL safe T- T\nEVAL safe F- F")
-    expect send("rig", "END passed") == "OK 4"
-    scenario()
-  })
-}
-
-fn log_without_times(request: Str) -> List<Text> {
-  send("reviewer", request).lines().map(line => {
-    line.split(' ')
-      .map(word => if word.starts_with("at=") { "at=TIME" } else { copy word })
-      .join(" ")
-  })
-}
 
 test "a withdrawn run's evaluations stay only if a standing run reported them" {
   with_firmware(() => {
@@ -411,16 +322,6 @@ test "an entry is listed with the time that it was made" {
 
 // ## Justifying
 
-// Withdraws `fw`'s first run, and justifies the two conditions that are then uncovered.
-fn justify_firmware() {
-  expect send("reviewer", "WITHDRAW fw 1 loose probe") == "OK 1"
-  expect send("reviewer", "JUSTIFY fw safe b dead code") == "OK 2"
-  expect send("reviewer", "JUSTIFY fw pace due timer always due") == "OK 3"
-  expect send("bo", "JUSTIFY fw safe b defensive, see CR-17") == "OK 4"
-}
-
-const justified_coverage = "OK 3\nfw 2/4 justified=2\npace 1/2 justified=1\nsafe 1/2 justified=1"
-
 test "a justified condition shows its latest reason, and is counted apart, in its own build" {
   with_firmware(() => {
     justify_firmware()
@@ -473,12 +374,6 @@ test "a justification is refused if a run that's still being saved covers its co
     send_to_slow_disk("rig", "END passed")
     expect send("reviewer", "JUSTIFY {build} pace due why") == "ERR conflict due is covered"
   })
-}
-
-// Returns while the request's change is on its way to the disk, so queries don't see it yet.
-fn send_to_slow_disk(connection: Str, request: Str) {
-  scenarios.set_disk_fault(:slow(2s))
-  expect write_bytes(connection, "{request}\n", 200ms).bytes().is_empty()
 }
 
 // ## Retracting
@@ -553,17 +448,6 @@ test "gaps are the conditions that are neither covered nor justified" {
 }
 
 // ## Signing
-
-// Everything that can be read about each of these builds, beginning with its COVERAGE.
-fn listings_of(builds: [Str]) -> List<Text> {
-  builds.flat_map(build => listings_without_log(build) + [send("ci", "LOG {build}")])
-}
-
-fn listings_without_log(build: Str) -> List<Text> {
-  coverage = send("ci", "COVERAGE {build}")
-  decisions = coverage.lines()[2..].map(line => send("ci", "SHOW {build} {line.cut(' ').0}"))
-  [coverage] + decisions + [send("ci", "GAPS {build}"), send("ci", "RUNS {build}")]
-}
 
 test "a build with gaps isn't signed" {
   with_firmware(() => {
@@ -709,48 +593,6 @@ test "a signature that's still being saved already refuses changes" {
 }
 
 // ## Recalling
-
-const long_ago = "1970-01-01T00:00:00Z"
-
-// The rigs bench-7 and bench-8 have sent runs of `fw2` and `fw3`, and the last is withdrawn. The
-// scenario is given the time of the second.
-fn with_drifting_rig(scenario: fn(Str)) {
-  with_firmware(() => {
-    upload_pace("fw3")
-    for rig in ["seven", "eight"] { sign_in(rig) }
-    for (rig, run) in [
-      ("seven", "BEGIN fw2 idle\nEVAL pace F- F\nEND passed"),
-      ("seven", "BEGIN fw3 brady\nEVAL pace TF T\nEVAL pace F- F\nEND passed"),
-      ("seven", "BEGIN fw2 brady\nEVAL pace TF T\nEVAL pace TT F\nEND passed"),
-      ("eight", "BEGIN fw2 rest\nEVAL pace TF T\nEND passed"),
-      ("seven", "BEGIN fw2 noise\nEVAL safe T- T\nEND failed"),
-      ("seven", "BEGIN fw2 guard\nEVAL safe T- T\nEVAL safe F- F\nEND passed"),
-      ("seven", "BEGIN fw2 sense\nEVAL pace TT F\nEND passed"),
-    ] {
-      scenarios.wait(1s)
-      expect not send(rig, run).contains("ERR")
-    }
-
-    expect send("reviewer", "WITHDRAW fw2 6 wrong image") == "OK 1"
-    expect totals_of(["fw2", "fw3"]) == "fw2 3/4, fw3 1/2"
-    scenario(times_in("RUNS fw3", "ended=")[0])
-  })
-}
-
-// The first line of each build's COVERAGE, as in "fw2 3/4, fw3 1/2".
-fn totals_of(builds: [Str]) -> Text {
-  builds.map(build => copy send("ci", "COVERAGE {build}").lines()[1]).join(", ")
-}
-
-fn times_in(request: Str, label: Str) -> List<Text> {
-  send("ci", request).words().filter_map(word => word.strip_prefix(label).map(at => copy at))
-}
-
-fn verdicts_of(build: Str) -> Text {
-  send("ci", "RUNS {build}").lines()[1..].map(line => line.words().list()[1]).join(" ")
-}
-
-const drifted_runs = "OK 3\nfw2 2 entry=2\nfw2 5 entry=3\nfw3 1 entry=1"
 
 test "a recall withdraws a rig's standing runs from a time on, in each build" {
   with_drifting_rig(since => {
