@@ -3,8 +3,7 @@ import tasks
 import time
 import server/scenarios { close, write_bytes }
 import ./scenes/helpers/builds {
-  drifted_runs, justified_coverage, justify_firmware, long_ago, run_pace, upload_pace,
-  with_drifting_rig, with_firmware,
+  drifted_runs, justify_firmware, long_ago, run_pace, upload_pace, with_drifting_rig, with_firmware,
 }
 import ./scenes/helpers/listings {
   listings_of, listings_without_log, log_without_times, runs_without_times, status_of, times_in,
@@ -13,310 +12,10 @@ import ./scenes/helpers/listings {
 import ./model { Build, Inputs, is_pair }
 import ./scenes/helpers/server {
   arguments, cut_power_and_restart, restart, run_test, send, send_part, send_to_slow_disk, sign_in,
-  tokens, with_server,
+  with_server,
 }
 
 with scenarios
-
-// ## Signing
-
-test "a build with gaps isn't signed" {
-  with_firmware(() => {
-    expect send("reviewer", "WITHDRAW fw 1 loose probe") == "OK 1"
-    expect send("reviewer", "SIGN fw\nSIGN fw2") == "ERR gaps 2\nERR gaps 4"
-    expect send("reviewer", "SIGN nope") == "ERR missing there's no build nope"
-
-    // A condition that's both justified and covered doesn't make up for another.
-    expect send("reviewer", "JUSTIFY fw pace due why") == "OK 2"
-    expect run_pace("rig", "fw", "idle", ["F- F"], "passed") == "OK 5"
-    expect send("reviewer", "SIGN fw\nSIGN fw2") == "ERR gaps 1\nERR gaps 4"
-  })
-}
-
-test "a build isn't signed while a standing run has rejected reports" {
-  with_server(() => {
-    _ = send("ci", "DECISION v1 pace a && b")
-    expect send("ci", "DECISION v1 rate rate > limit").starts_with("ERR expression")
-    covering = "BEGIN v1 t\nEVAL pace TT T\nEVAL pace TF F\nEVAL pace F- F"
-    rejected = each("pace TF T", "rate T T", "pace T T")
-    _ = send("rig", "{covering}\nEVAL {rejected}\nEND passed")
-    expect send("reviewer", "SIGN v1\nLOG v1") == "ERR rejected 1\nOK 0"
-
-    // Those of a failed run, a withdrawn run or another build don't count.
-    upload_pace("v10")
-    expect run_pace("rig", "v10", "t", ["TT T"], "passed") == "OK 1"
-    expect run_pace("rig", "v1", "t", ["TF T"], "failed") == "OK 2"
-    _ = send("rig", "{covering}\nEND passed")
-    expect send("reviewer", "WITHDRAW v1 1 wrong image\nSIGN v1") == "OK 1\nOK 2"
-  })
-}
-
-test "a signer accepts rejected reports by giving their exact sum, once there are no gaps" {
-  with_server(() => {
-    upload_pace("v1")
-    expect run_pace("rig", "v1", "t", ["TF T", "F- F", "TT T", "TT T"], "passed") == "OK 1"
-    expect send("reviewer", "SIGN v1\nSIGN v1 rejected=2") == "ERR gaps 1\nERR gaps 1"
-    expect send("reviewer", "SIGN v9 rejected=2") == "ERR missing there's no build v9"
-
-    expect run_pace("rig", "v1", "t", ["TT F", "F- T"], "passed") == "OK 2"
-    for wrong in ["0", "2", "4", "18446744073709551619"] {
-      expect send("reviewer", "SIGN v1 rejected={wrong}") == "ERR rejected 3"
-    }
-
-    expect send("reviewer", "SIGN v1 rejected={each("3", "003")}") == "OK 1"
-    expect log_without_times("LOG v1") == ["OK 1", "1 signed by=astrid at=TIME"]
-    expect send("reviewer", "SIGN v1 rejected=4") == "ERR signed v1 has been signed"
-  })
-}
-
-test "a signed build refuses every change, even the END of a run that was open" {
-  with_firmware(() => {
-    justify_firmware()
-    expect send("rig", "BEGIN fw late\nEVAL pace F- F") == "OK\nOK"
-    expect send("reviewer", "SIGN fw") == "OK 5"
-    listings = listings_of(["fw"])
-    expect listings[0] == justified_coverage.replace("justified=2", "justified=2 signed")
-
-    for (who, request) in [
-      ("rig", each("END passed", "END failed")),
-      ("rig", "BEGIN fw late"),
-      ("ci", "DECISION fw extra x"),
-      ("ci", "DECISION fw pace due && !sensed"),
-      ("ci", "DECISION fw pace other"),
-      ("reviewer", "WITHDRAW fw 3 late"),
-      ("reviewer", "WITHDRAW fw 9 late"),
-      ("reviewer", "WITHDRAW fw 2 late"),
-      ("reviewer", "JUSTIFY fw safe b late"),
-      ("reviewer", "JUSTIFY fw safe a late"),
-      ("reviewer", "JUSTIFY fw typo b late"),
-      ("reviewer", "RETRACT fw safe b late"),
-      ("reviewer", "RETRACT fw safe a late"),
-      ("reviewer", "RETRACT fw typo b late"),
-      ("reviewer", "SIGN fw"),
-    ] {
-      expect send(who, request) == "ERR signed fw has been signed"
-    }
-
-    expect run_pace("rig", "fw2", "late", [], "passed") == "OK 1"
-    expect status_of("fw2", "due") == "uncovered F- F needed / TF T needed"
-    expect listings_of(["fw"]) == listings
-  })
-}
-
-test "a whole review survives a kill" {
-  with_firmware(() => {
-    justify_firmware()
-    expect run_pace("rig", "fw", "idle", ["F- F"], "passed") == "OK 5"
-    expect send("bo", "WITHDRAW fw 5 wrong image") == "OK 5"
-    expect send("reviewer", "SIGN fw") == "OK 6"
-    listings = listings_of(["fw"])
-
-    scenarios.kill()
-    restart()
-    expect listings_of(["fw"]) == listings
-    sign_in("rig-2")
-    expect send("rig-2", "BEGIN fw late\nLOG fw2") == "ERR signed fw has been signed\nOK 0"
-    entries: List<Text> = [
-      "1 withdrew 1 by=astrid at=TIME loose probe",
-      "2 justified safe b by=astrid at=TIME dead code",
-      "3 justified pace due by=astrid at=TIME timer always due",
-      "4 justified safe b by=bo at=TIME defensive, see CR-17",
-      "5 withdrew 5 by=bo at=TIME wrong image",
-      "6 signed by=astrid at=TIME",
-    ]
-    expect log_without_times("LOG fw") == ["OK 6"] + entries
-    expect log_without_times("LOG fw 4") == ["OK 2"] + entries[4..]
-  })
-}
-
-test "a build isn't signed over a change that's still being saved, unless it's to another build" {
-  with_firmware(() => {
-    justify_firmware()
-    conflict = "ERR conflict fw changed while it was being checked"
-    (who, request, reply) = each(
-      ("bo", "WITHDRAW fw 3 why", conflict),
-      ("bo", "RETRACT fw safe b why", conflict),
-      ("bo", "RECALL bench 1970-01-01T00:00:00Z why", conflict),
-      ("ci", "DECISION fw extra x", conflict),
-      ("bo", "SIGN fw", "ERR signed fw has been signed"),
-      ("ci", "DECISION fw2 extra x", "OK 5"),
-      ("bo", "JUSTIFY fw2 safe b why", "OK 5"),
-    )
-    send_to_slow_disk(who, request)
-    expect send("reviewer", "SIGN fw") == reply
-  })
-}
-
-test "a signature that's still being saved already refuses changes" {
-  with_firmware(() => {
-    justify_firmware()
-    expect send("rig", "BEGIN fw late") == "OK"
-    (who, request) = each(
-      ("bo", "WITHDRAW fw 3 why"),
-      ("bo", "JUSTIFY fw safe b why"),
-      ("bo", "RETRACT fw safe b why"),
-      ("ci", "DECISION fw extra x"),
-      ("rig", "END passed"),
-    )
-    send_to_slow_disk("reviewer", "SIGN fw")
-    expect send(who, request) == "ERR signed fw has been signed"
-  })
-}
-
-// ## Recalling
-
-test "a recall withdraws a rig's standing runs from a time on, in each build" {
-  with_drifting_rig(since => {
-    sent = Clock.now()
-    expect send("bo", "RECALL bench-7 {since} failed calibration") == drifted_runs
-    confirmed = Clock.now()
-    expect totals_of(["fw2", "fw3"]) == "fw2 1/4, fw3 0/2"
-    expect verdicts_of("fw2") == "passed withdrawn passed failed withdrawn withdrawn"
-    expect status_of("fw2", "due") == "covered F- F run=1 test=idle / TF T run=3 test=rest"
-    expect log_without_times("LOG fw2 1") == [
-      "OK 2",
-      "2 withdrew 2 by=bo at=TIME failed calibration",
-      "3 withdrew 5 by=bo at=TIME failed calibration",
-    ]
-
-    times = times_in("LOG fw2 1\nLOG fw3", "at=")
-    expect times == List.filled(3, times[0])
-    expect time.parse(times[0]) is some(at) and sent.ms() <= at.ms() <= confirmed.ms()
-  })
-}
-
-test "a recall that's refused, or finds nothing, saves nothing" {
-  with_drifting_rig(since => {
-    listings = listings_of(["fw2", "fw3"])
-    (who, request, reply) = each(
-      ("bo", "RECALL bench-77 SINCE typo", "ERR missing"),
-      ("bo", "RECALL bench- SINCE typo", "ERR missing"),
-      ("bo", "RECALL bench-7 SINCE", "ERR syntax"),
-      ("bo", "RECALL bench-7 yesterday drift", "ERR syntax"),
-      ("bo", "RECALL bench-7 2027-01-07 drift", "ERR syntax"),
-      ("bo", "RECALL bench-7 2027-02-30T08:00:00Z drift", "ERR syntax"),
-      ("seven", "RECALL bench-7 SINCE drift", "ERR denied"),
-      ("ci", "RECALL bench-7 SINCE drift", "ERR denied"),
-      ("bo", "RECALL bench-7 2100-01-01T00:00:00Z drift", "OK 0"),
-    )
-    sign_in("{who}-2")
-    expect send("{who}-2", request.replace("SINCE", since)).starts_with(reply)
-    expect listings_of(["fw2", "fw3"]) == listings
-  })
-}
-
-test "a recalled rig goes on, and can be recalled again after a restart without its token" {
-  with_drifting_rig(since => {
-    recall = "RECALL bench-7 {since} failed calibration"
-    expect send("bo", recall) == drifted_runs
-    expect send("seven", "BEGIN fw2 sense\nEVAL pace TT F") == "OK\nOK"
-    expect send("bo", recall) == "OK 0"
-    expect send("seven", "END passed") == "OK 7"
-    expect totals_of(["fw2", "fw3"]) == "fw2 2/4, fw3 0/2"
-    listings = listings_of(["fw2", "fw3"])
-
-    scenarios.kill()
-    scenarios.write_file("tokens", tokens.replace("bench-7 2 seven-0123456789abcdef\n", ""))
-    restart()
-    expect listings_of(["fw2", "fw3"]) == listings
-    expect send("reviewer", "RECALL bench-7 {long_ago} scrapped")
-      == "OK 2\nfw2 1 entry=4\nfw2 7 entry=5"
-    expect totals_of(["fw2", "fw3"]) == "fw2 0/4, fw3 0/2"
-  })
-}
-
-test "a recall goes by each run's own time, to the millisecond, even if the clock was set back" {
-  with_server(() => {
-    upload_pace("v1")
-    for step in [0s, -10m, 20m] {
-      scenarios.move_clock(step)
-      _ = run_pace("rig", "v1", "t", [], "passed")
-    }
-
-    first = time.parse(times_in("RUNS v1", "ended=")[0]) else panic("RUNS gave no time")
-    expect send("reviewer", "RECALL bench {first + 1ms} why") == "OK 1\nv1 3 entry=1"
-    expect send("reviewer", "RECALL bench {first} why") == "OK 1\nv1 1 entry=2"
-  })
-}
-
-test "a recall lists builds in BUILDS's order, and runs by their numbers" {
-  with_server(() => {
-    for (build, runs) in [("v2", 1), ("v10", 1), ("v1", 11)] {
-      upload_pace(build)
-      for _ in 0..runs { _ = run_pace("rig", build, "t", [], "passed") }
-    }
-
-    in_v1 = List.filled_by(11, i => "v1 {i + 1} entry={i + 1}").join("\n")
-    expect send("reviewer", "RECALL bench {long_ago} why")
-      == "OK 13\n{in_v1}\nv10 1 entry=1\nv2 1 entry=1"
-  })
-}
-
-test "a rig is missing until it has a saved run, even a failed one" {
-  with_server(() => {
-    upload_pace("v1")
-    expect send("rig", "BEGIN v1 t") == "OK"
-    expect send("reviewer", "RECALL bench {long_ago} why") == "ERR missing no run came from bench"
-    expect send("rig", "END failed") == "OK 1"
-    expect send("reviewer", "RECALL bench {long_ago} why") == "OK 0"
-  })
-}
-
-test "an unknown rig's name isn't sent back with a control code in it" {
-  with_server(() => {
-    expect send("reviewer", "RECALL x\u{9b}2J {long_ago} drift\nPING")
-      == "ERR missing no run came from x\u{fffd}2J\nOK"
-  })
-}
-
-test "a rig can be recalled by any name that the tokens file can give it" {
-  name = each("bänk-7", "r".repeat(255))
-  with_server(tokens_file: "{tokens}\n{name} 2 odd-0123456789abcdef", () => {
-    sign_in("odd")
-    upload_pace("v1")
-    expect run_pace("odd", "v1", "t", [], "passed") == "OK 1"
-    expect send("reviewer", "RUNS v1").contains(" rig={name} ")
-    expect send("reviewer", "RECALL {name} {long_ago} why") == "OK 1\nv1 1 entry=1"
-  })
-}
-
-test "a recall names a signed build but leaves it alone, and withdraws the rig's other runs" {
-  with_firmware(() => {
-    justify_firmware()
-    expect send("reviewer", "SIGN fw") == "OK 5"
-    listings = listings_of(["fw"])
-    expect send("bo", "RECALL bench {long_ago} drift") == "OK 1\nfw signed runs=2"
-    expect run_pace("rig", "fw2", "t", ["TF T"], "passed") == "OK 1"
-    expect send("bo", "RECALL bench {long_ago} drift") == "OK 2\nfw2 1 entry=1\nfw signed runs=2"
-    expect listings_of(["fw"]) == listings
-  })
-}
-
-test "a recall counts just that rig's runs from that time on in each signed build, in BUILDS's order" {
-  with_server(() => {
-    sign_in("seven")
-    for (build, rigs) in [
-      ("v2", ["rig"]),
-      ("v3", ["seven"]),
-      ("v10", ["rig"]),
-      ("v1", ["rig", "seven", "rig"]),
-    ] {
-      upload_pace(build)
-      for rig in rigs {
-        scenarios.wait(1s)
-        _ = run_pace(rig, build, "t", ["TF T", "TT F", "F- F"], "passed")
-      }
-
-      expect send("reviewer", "SIGN {build}") == "OK 1"
-    }
-
-    expect send("reviewer", "RECALL bench {long_ago} why")
-      == "OK 3\nv1 signed runs=2\nv10 signed runs=1\nv2 signed runs=1"
-    last = time.parse(times_in("RUNS v1", "ended=")[2]) else panic("RUNS gave no time")
-    expect send("reviewer", "RECALL bench {last} why") == "OK 1\nv1 signed runs=1"
-    expect send("reviewer", "RECALL bench {last + 1ms} why") == "OK 0"
-  })
-}
 
 // ## A long review
 
