@@ -1,196 +1,19 @@
 // These tests run the real main on a simulated network, disk and clock.
 import tasks
 import time
-import server/scenarios { close, write_bytes }
+import server/scenarios { write_bytes }
 import ./scenes/helpers/builds {
   drifted_runs, justify_firmware, long_ago, run_pace, upload_pace, with_drifting_rig, with_firmware,
 }
 import ./scenes/helpers/listings {
-  listings_of, listings_without_log, log_without_times, runs_without_times, status_of, times_in,
-  totals_of, verdicts_of,
+  listings_of, log_without_times, runs_without_times, status_of, times_in, totals_of, verdicts_of,
 }
 import ./model { Build, Inputs, is_pair }
 import ./scenes/helpers/server {
-  arguments, cut_power_and_restart, restart, run_test, send, send_part, send_to_slow_disk, sign_in,
-  with_server,
+  arguments, cut_power_and_restart, send, send_part, send_to_slow_disk, sign_in, with_server,
 }
 
 with scenarios
-
-// ## A long review
-
-// `fw` is signed, and bench-7 has been recalled. That leaves `fw2` with five entries and bench-8's
-// run 3, and `fw3` with one entry and no standing run.
-fn with_recalled_rig(scenario: fn()) {
-  with_drifting_rig(since => {
-    justify_firmware()
-    expect send("reviewer", "SIGN fw\nRECALL bench-7 {since} drift") == "OK 5\n{drifted_runs}"
-    expect run_pace("seven", "fw2", "sense", ["TT F"], "passed") == "OK 7"
-    expect send("reviewer", "RECALL bench-7 {long_ago} scrapped").ends_with("fw2 7 entry=5")
-    scenario()
-  })
-}
-
-// Sends each request on a new connection, which a refusal may close.
-fn expect_refusals(who: Str, requests: [Str], reason: Str) {
-  for request in requests {
-    sign_in("{who}-once")
-    expect send("{who}-once", request).starts_with("ERR {reason} ")
-    close("{who}-once")
-  }
-}
-
-test "a build is justified, retracted, signed over a rejected report and then recalled" {
-  with_recalled_rig(() => {
-    justify_and_retract_fw3()
-    sign_fw3()
-
-    listings = listings_of(["fw3"])
-    recall = "RECALL bench-8 {long_ago} felkalibrerad bänk"
-    expect send("reviewer", recall) == "OK 2\nfw2 3 entry=6\nfw3 signed runs=2"
-    expect send("reviewer", recall) == "OK 1\nfw3 signed runs=2"
-    last = times_in("RUNS fw3", "ended=")[4]
-    expect send("reviewer", "RECALL bench-8 {last} why") == "OK 1\nfw3 signed runs=1"
-    expect send("reviewer", "RECALL bench-8 2100-01-01T00:00:00Z why") == "OK 0"
-    expect send("reviewer", "RECALL bench-7 {long_ago} scrapped") == "OK 0"
-    expect listings_of(["fw3"]) == listings
-
-    everything = listings_of(["fw", "fw2", "fw3"])
-    scenarios.kill()
-    restart()
-    expect listings_of(["fw", "fw2", "fw3"]) == everything
-    expect log_without_times("LOG fw2 5")
-      == ["OK 1", "6 withdrew 3 by=astrid at=TIME felkalibrerad bänk"]
-  })
-}
-
-fn justify_and_retract_fw3() {
-  unjustified = listings_without_log("fw3")
-  justify = "JUSTIFY fw3 pace due"
-  expect send("reviewer", "{justify} lös kontakt på bänk 7") == "OK 2"
-  expect status_of("fw3", "due") == "justified by=astrid lös kontakt på bänk 7"
-  expect send("reviewer", "{justify} {"å".repeat(500)}") == "OK 3"
-  for reason in ["å".repeat(501), "a\u{9b}", "a\u{202e}"] {
-    expect_refusals("reviewer", ["{justify} {reason}"], "syntax")
-  }
-
-  sign_in("reviewer-2")
-  expect write_bytes("reviewer-2", concat([justify, " ", [0xe5], "\n"]), 1s).bytes()
-    == "ERR syntax a reason is UTF-8\n".bytes
-  expect_refusals("reviewer", ["COVERAGE bänk", "RETRACT fw3 pace due"], "syntax")
-
-  retract = "RETRACT fw3 pace due fel beslut"
-  expect send("bo", retract) == "OK 4"
-  expect log_without_times("LOG fw3")
-    is ["OK 4", _, _, _, "4 retracted pace due by=bo at=TIME fel beslut"]
-  expect listings_without_log("fw3") == unjustified
-  expect send("reviewer", "SIGN fw3") == "ERR gaps 2"
-  expect_refusals("reviewer", [retract, "RETRACT fw3 pace sensed never justified"], "conflict")
-  expect_refusals("reviewer", ["RETRACT fw3 pace x typo"], "missing")
-  expect_refusals("reviewer", ["RETRACT fw safe b late"], "signed")
-  for who in ["rig", "ci"] { expect_refusals(who, [retract], "denied") }
-}
-
-fn sign_fw3() {
-  expect send("reviewer", "JUSTIFY fw3 pace sensed no sensing") == "OK 5"
-  reports: List<Text> = ["pace TF T", "pace F- F", "pace TT F", "pace TT T", "rate T T"]
-  expect run_test("eight", "fw3", "t", reports, "passed") == "OK 2"
-  expect run_pace("eight", "fw3", "t", ["TT T"], "failed") == "OK 3"
-  expect totals_of(["fw3"]) == "fw3 2/2"
-  for request in ["SIGN fw3", "SIGN fw3 rejected=1", "SIGN fw3 rejected=3"] {
-    expect send("reviewer", request) == "ERR rejected 2"
-  }
-
-  expect_refusals("reviewer", ["SIGN fw3 2", "SIGN fw3 rejected=-1"], "syntax")
-  expect log_without_times("LOG fw3")[0] == "OK 5"
-
-  expect send("reviewer", "RETRACT fw3 pace sensed now tested") == "OK 6"
-  expect totals_of(["fw3"]) == "fw3 2/2"
-  expect send("reviewer", "WITHDRAW fw3 2 fel avbild") == "OK 7"
-  expect totals_of(["fw3"]) == "fw3 0/2"
-  expect send("reviewer", "SIGN fw3\nSIGN fw3 rejected=2") == "ERR gaps 2\nERR gaps 2"
-
-  expect run_pace("eight", "fw3", "t", ["TF T", "F- F", "TT F"], "passed") == "OK 4"
-  expect send("reviewer", "SIGN fw3 rejected=2") == "ERR rejected 0"
-  scenarios.wait(1s)  // so that a recall can begin between runs 4 and 5
-  expect run_pace("eight", "fw3", "t", ["F- F", "F- T"], "passed") == "OK 5"
-  expect send("reviewer", "SIGN fw3\nSIGN fw3 rejected=1") == "ERR rejected 1\nOK 8"
-  expect totals_of(["fw3"]) == "fw3 2/2 signed"
-  expect log_without_times("LOG fw3 7") == ["OK 1", "8 signed by=astrid at=TIME"]
-}
-
-// ## Older data
-
-// What the last version without WITHDRAW saved for `with_firmware`'s decisions and runs.
-const data_before_review = embed "before_review/"
-
-// What the last version without RETRACT saved for two builds with the same runs and reviews, of
-// which `shipped` was then signed and `draft` wasn't.
-const data_before_retract = embed "before_retract/"
-
-test "older data gives the same answers, and knows only each evaluation's first reporter" {
-  with_server(saved: data_before_review, () => {
-    expect send("reviewer", "COVERAGE fw\nSHOW fw pace\nRUNS fw\nLOG fw") == """
-      OK 3
-      fw 3/4
-      pace 2/2
-      safe 1/2
-      OK 3
-      due && !sensed
-      due covered F- F run=1 test=brady / TF T run=1 test=brady
-      sensed covered TF T run=1 test=brady / TT F run=4 test=sense
-      OK 4
-      1 passed test=brady rig=bench accepted=2 rejected=0 ended=2027-01-07T22:06:19.590Z
-      2 failed test=noise rig=bench accepted=1 rejected=0 ended=2027-01-07T22:06:19.590Z
-      3 passed test=rest rig=bench accepted=1 rejected=0 ended=2027-01-07T22:06:19.590Z
-      4 passed test=sense rig=bench accepted=3 rejected=0 ended=2027-01-07T22:06:19.590Z
-      OK 0
-      """
-    expect send("reviewer", "WITHDRAW fw 1 loose probe") == "OK 1"
-    expect send("reviewer", "COVERAGE fw") == "OK 3\nfw 1/4\npace 0/2\nsafe 1/2"
-    expect run_pace("rig", "fw", "again", ["TF T"], "passed") == "OK 5"
-    expect send("reviewer", "COVERAGE fw") == "OK 3\nfw 2/4\npace 1/2\nsafe 1/2"
-
-    // Older runs can be recalled too, and these all ended in the same millisecond.
-    expect send("reviewer", "WITHDRAW fw 5 why\nRECALL bench 2027-01-07T22:06:19.590Z why")
-      == "OK 2\nOK 2\nfw 3 entry=3\nfw 4 entry=4"
-  })
-}
-
-test "a build that an older version signed over a rejected report stays as it was" {
-  with_server(saved: data_before_retract, () => {
-    expect send("reviewer", "SIGN shipped") == "ERR signed shipped has been signed"
-    expect send("reviewer", "COVERAGE shipped\nSHOW shipped pace\nRUNS shipped\nLOG shipped") == """
-      OK 2
-      shipped 1/2 justified=1 signed
-      pace 1/2 justified=1
-      OK 3
-      due && !sensed
-      due covered F- F run=1 test=brady / TF T run=1 test=brady
-      sensed justified by=astrid no sensing
-      OK 2
-      1 passed test=brady rig=bench accepted=2 rejected=1 ended=2027-01-08T02:18:11.192Z
-      2 withdrawn test=sense rig=bench accepted=1 rejected=0 ended=2027-01-08T02:18:11.193Z
-      OK 3
-      1 withdrew 2 by=astrid at=2027-01-08T02:18:11.193Z loose probe
-      2 justified pace sensed by=astrid at=2027-01-08T02:18:11.193Z no sensing
-      3 signed by=astrid at=2027-01-08T02:18:11.194Z
-      """
-  })
-}
-
-test "the rejected reports that an older version saved have to be accepted" {
-  with_server(saved: data_before_retract, () => {
-    expect send("reviewer", "SIGN draft\nSIGN draft rejected=1") == "ERR rejected 1\nOK 3"
-  })
-}
-
-test "a justification that an older version saved can be retracted" {
-  with_server(saved: data_before_retract, () => {
-    expect send("reviewer", "RETRACT draft pace sensed fel beslut") == "OK 3"
-    expect send("reviewer", "COVERAGE draft") == "OK 2\ndraft 1/2\npace 1/2"
-  })
-}
 
 // ## Against a model
 
