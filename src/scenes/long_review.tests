@@ -2,9 +2,10 @@
 import server/scenarios { close, write_bytes }
 import ./helpers/builds { drifted_runs, justify_firmware, long_ago, run_pace, with_drifting_rig }
 import ./helpers/listings {
-  listings_of, listings_without_log, log_without_times, status_of, times_in, totals_of,
+  listings_of, listings_without_log, log_without_times, runs_without_times, status_of, times_in,
+  totals_of,
 }
-import ./helpers/server { restart, run_test, send, sign_in }
+import ./helpers/server { arguments, restart, run_test, send, sign_in, tokens }
 
 with scenarios
 
@@ -30,27 +31,26 @@ fn expect_refusals(who: Str, requests: [Str], reason: Str) {
 }
 
 test "a build is justified, retracted, signed over a rejected report and then recalled" {
+  with_recalled_rig(() => review_fw3())
+}
+
+test "another build is then signed, restored from a backup and served under new tokens" {
   with_recalled_rig(() => {
-    justify_and_retract_fw3()
-    sign_fw3()
-
-    listings = listings_of(["fw3"])
-    recall = "RECALL bench-8 {long_ago} felkalibrerad bänk"
-    expect send("reviewer", recall) == "OK 2\nfw2 3 entry=6\nfw3 signed runs=2"
-    expect send("reviewer", recall) == "OK 1\nfw3 signed runs=2"
-    last = times_in("RUNS fw3", "ended=")[4]
-    expect send("reviewer", "RECALL bench-8 {last} why") == "OK 1\nfw3 signed runs=1"
-    expect send("reviewer", "RECALL bench-8 2100-01-01T00:00:00Z why") == "OK 0"
-    expect send("reviewer", "RECALL bench-7 {long_ago} scrapped") == "OK 0"
-    expect listings_of(["fw3"]) == listings
-
-    everything = listings_of(["fw", "fw2", "fw3"])
-    scenarios.kill()
-    restart()
-    expect listings_of(["fw", "fw2", "fw3"]) == everything
-    expect log_without_times("LOG fw2 5")
-      == ["OK 1", "6 withdrew 3 by=astrid at=TIME felkalibrerad bänk"]
+    review_fw3()
+    collect_fw4()
+    sign_fw4()
+    send_malformed_requests()
+    back_up_and_restore()
+    add_tokens()
   })
+}
+
+// ## The steps for `fw3`
+
+fn review_fw3() {
+  justify_and_retract_fw3()
+  sign_fw3()
+  recall_bench_8()
 }
 
 fn justify_and_retract_fw3() {
@@ -106,4 +106,109 @@ fn sign_fw3() {
   expect send("reviewer", "SIGN fw3\nSIGN fw3 rejected=1") == "ERR rejected 1\nOK 8"
   expect totals_of(["fw3"]) == "fw3 2/2 signed"
   expect log_without_times("LOG fw3 7") == ["OK 1", "8 signed by=astrid at=TIME"]
+}
+
+fn recall_bench_8() {
+  listings = listings_of(["fw3"])
+  recall = "RECALL bench-8 {long_ago} felkalibrerad bänk"
+  expect send("reviewer", recall) == "OK 2\nfw2 3 entry=6\nfw3 signed runs=2"
+  expect send("reviewer", recall) == "OK 1\nfw3 signed runs=2"
+  last = times_in("RUNS fw3", "ended=")[4]
+  expect send("reviewer", "RECALL bench-8 {last} why") == "OK 1\nfw3 signed runs=1"
+  expect send("reviewer", "RECALL bench-8 2100-01-01T00:00:00Z why") == "OK 0"
+  expect send("reviewer", "RECALL bench-7 {long_ago} scrapped") == "OK 0"
+  expect listings_of(["fw3"]) == listings
+
+  everything = listings_of(["fw", "fw2", "fw3"])
+  scenarios.kill()
+  restart()
+  expect listings_of(["fw", "fw2", "fw3"]) == everything
+  expect log_without_times("LOG fw2 5")
+    == ["OK 1", "6 withdrew 3 by=astrid at=TIME felkalibrerad bänk"]
+}
+
+// ## The steps for `fw4`
+
+fn collect_fw4() {
+  for source in ["a && b && c", "(a&&b)&&c"] {
+    expect send("ci", "DECISION fw4 all {source}") == "OK a b c"
+  }
+
+  expect send("ci", "DECISION fw4 all a && (b && c)") == "ERR conflict all is already a && b && c"
+
+  sign_in("eight-2")
+  expect send("eight-2", "BEGIN fw4 flags") == "OK"
+  expect send("eight-2", "EVAL lit TF T") == "ERR missing fw4 has no decision lit"
+  expect send("ci", "DECISION fw4 lit true && !false") == "OK true false"
+  reports: List<Text> = ["lit TF T", "lit F- F", "lit TT F"]
+  for report in reports { expect send("eight-2", "EVAL {report}") == "OK" }
+  expect send("eight-2", "END passed") == "OK 1"
+  expect runs_without_times("RUNS fw4")
+    == ["OK 1", "1 passed test=flags rig=bench-8 accepted=3 rejected=1"]
+  coverage = "OK 3\nfw4 2/5\nall 0/3\nlit 2/2"
+  expect send("reviewer", "COVERAGE fw4") == coverage
+
+  expect run_test("eight-2", "fw4", "flags", reports, "passed") == "OK 2"
+  expect send("reviewer", "WITHDRAW fw4 1 sent twice") == "OK 1"
+  expect send("reviewer", "COVERAGE fw4") == coverage
+  expect send("reviewer", "SHOW fw4 lit").lines()[2]
+    == "true covered F- F run=2 test=flags / TF T run=2 test=flags"
+}
+
+// A test's later failure doesn't stop the signature.
+fn sign_fw4() {
+  reports: List<Text> = ["all F-- F", "all TF- F", "all TTF F", "all TTT T"]
+  expect run_test("eight-2", "fw4", "chain", reports, "passed") == "OK 3"
+  expect run_test("eight-2", "fw4", "chain", [], "failed") == "OK 4"
+  expect send("reviewer", "SIGN fw4") == "OK 2"
+  expect totals_of(["fw4"]) == "fw4 5/5 signed"
+  expect send("ci", "DECISION fw4 extra x &&\nPING")
+    == "ERR expression column 5: expected the name of a condition\nOK"
+}
+
+fn send_malformed_requests() {
+  for (request, detail) in [
+    ("WITHDRAW fw4 two late", "expected a run's number"),
+    ("LOG fw4 last", "expected an entry's number"),
+    ("RETRACT fw4 all a", "a reason has 1 to 500 characters"),
+    ("JUSTIFY fw4 all", "unknown command, or the wrong arguments"),
+    ("RECALL bänk-7", "unknown command, or the wrong arguments"),
+    ("AUTH reviewer-0123456789abcdef", "unknown command, or the wrong arguments"),
+    ("RECALL bänk-7 igår drift", "a request is printable ASCII"),
+    ("withdraw fw4 2 lös", "a request is printable ASCII"),
+  ] {
+    sign_in("reviewer-once")
+    reply = write_bytes("reviewer-once", "{request}\n", 1s)
+    expect reply.bytes().utf8_lossy() == "ERR syntax {detail}\n"
+    expect reply.is_closed()
+  }
+}
+
+fn back_up_and_restore() {
+  (builds, listings) = (send("ci", "BUILDS"), listings_of(["fw4"]))
+  scenarios.send_sigterm()
+  paths = scenarios.main_host().edit_disk(disk => disk.files.keys())
+  var backup = Map<Text, List<u8>>()
+  for path in paths.filter(each => each.starts_with("data/")) {
+    backup[path] = scenarios.read_file_bytes(path) else panic("{path} was just listed")
+    scenarios.remove_file(path)
+  }
+
+  ended = scenarios.run_command("DATA_THERE=1 {arguments.join(" ")}")
+  expect ended.exit_code == 2 and ended.stderr.contains("DATA_THERE")
+  expect not ended.stdout.contains("listening")
+
+  for path, contents in backup { scenarios.write_file(path, contents) }
+  restart(["DATA_THERE=1"])
+  expect send("ci", "BUILDS") == builds
+  expect listings_of(["fw4"]) == listings
+}
+
+fn add_tokens() {
+  added = "astrid 1 second-0123456789abcdef\nx\u{9b}y 1 odd-0123456789abcdef"
+  scenarios.write_file("tokens", "{tokens}\n{added}")
+  restart()
+  expect send("second", "AUTH second-0123456789abcdef\nSIGN fw4")
+    == "OK astrid\nERR signed fw4 has been signed"
+  expect send("odd", "AUTH odd-0123456789abcdef") == "OK x\u{9b}y"
 }

@@ -32,8 +32,9 @@ pub fn cut_power_and_restart() {
   restart()
 }
 
-pub fn restart() {
-  start([])
+// Starts the server again, with any new environment variables, and signs in "reviewer" and "ci".
+pub fn restart(variables: [Text] = []) {
+  start(variables)
   for connection in ["reviewer", "ci"] {
     close(connection)
     sign_in(connection)
