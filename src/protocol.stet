@@ -29,31 +29,48 @@ pub type Query =
 
 // Returns the token from a connection's first line.
 pub fn parse_auth(line: [u8]) -> Text fails Rejection {
-  some(["AUTH", token]) = printable(line).map(text => text.words().list())
-    else fail Rejection(:denied, "begin with AUTH and a token")
-  token
+  if line.all(is_printable) and ascii(line).words().list() is ["AUTH", token] { return token }
+  fail Rejection(:denied, "begin with AUTH and a token")
 }
 
+// A request is printable ASCII, apart from a reason and RECALL's rig. A line with several mistakes
+// gets the error for its characters, or else for its number of words, or else for its first bad
+// value. So each arm takes all of its words before it parses any.
 pub fn parse(line: [u8]) -> Request fails Rejection {
-  (head, reason) = cut_reason(line)
-  text = printable(head)
-    else printable_but_for_rig(head)
-    else fail Rejection(:syntax, "a request is printable ASCII")
-  words = text.words().list()
+  var input = Input { unread: line }
+  match input.word() {
+    "DECISION" => {
+      (build, name, source) = (ascii(input.word()), ascii(input.word()), ascii(input.rest()))
+      if source.is_empty() { fail wrong_words() }
+      :decision(parse_name(build), parse_name(name), source)
+    }
+    "WITHDRAW" => {
+      (build, run) = (ascii(input.word()), ascii(input.word()))
+      :withdraw(parse_name(build), parse_run_number(run), parse_reason(input.rest()))
+    }
+    "RECALL" => {
+      (rig, since) = (rig_name(input.word()), ascii(input.word()))
+      :recall(rig, parse_time(since), parse_reason(input.rest()))
+    }
+    "JUSTIFY" => {
+      (build, name, condition) = (ascii(input.word()), ascii(input.word()), ascii(input.word()))
+      :justify(parse_name(build), parse_name(name), condition, parse_reason(input.rest()))
+    }
+    "RETRACT" => {
+      (build, name, condition) = (ascii(input.word()), ascii(input.word()), ascii(input.word()))
+      :retract(parse_name(build), parse_name(name), condition, parse_reason(input.rest()))
+    }
+    else => parse_words(ascii(line).words().list())
+  }
+}
+
+// Parses a request that doesn't end with an expression or a reason.
+fn parse_words(words: [Str]) -> Request {
   match words {
-    ["DECISION", build, name, _, ..] =>
-      :decision(parse_name(build), parse_name(name), text_after(text, words[..3]))
     ["BEGIN", build, test] => :begin(parse_name(build), parse_name(test))
     ["EVAL", decision, values, outcome] => :report(parse_name(decision), values, outcome)
     ["END", "passed"] => :end(:passed)
     ["END", "failed"] => :end(:failed)
-    ["WITHDRAW", build, run] =>
-      :withdraw(parse_name(build), parse_run_number(run), parse_reason(reason))
-    ["RECALL", rig, since] => :recall(rig, parse_time(since), parse_reason(reason))
-    ["JUSTIFY", build, decision, condition] =>
-      :justify(parse_name(build), parse_name(decision), condition, parse_reason(reason))
-    ["RETRACT", build, decision, condition] =>
-      :retract(parse_name(build), parse_name(decision), condition, parse_reason(reason))
     ["SIGN", build] => :sign(parse_name(build), 0)
     ["SIGN", build, rejected] => :sign(parse_name(build), parse_rejected(rejected))
     ["BUILDS"] => :query(:builds(none))
@@ -67,49 +84,46 @@ pub fn parse(line: [u8]) -> Request fails Rejection {
     ["LOG", build] => :query(:log(parse_name(build), 0))
     ["LOG", build, after] => :query(:log(parse_name(build), parse_entry_number(after)))
     ["PING"] => :ping
-    else => fail Rejection(:syntax, "unknown command, or the wrong arguments")
+    else => fail wrong_words()
   }
 }
 
-// A reason needn't be ASCII, so it's cut from its line before the rest is read. It's empty for a
-// command that has none.
-fn cut_reason(line: [u8]) -> ([u8], [u8]) {
-  words_before = match line.words().first() {
-    some("WITHDRAW" | "RECALL") => 3
-    some("JUSTIFY" | "RETRACT") => 4
-    else => return (line, [])
-  }
-
-  var end = 0
-  for _ in 0..words_before {
-    start = line.skip(end, blanks)
-    end = start + (line[start..].find_in(blanks) else return (line, []))
-  }
-
-  (line[..end], line[end..].trim_chars(blanks))
+fn wrong_words() -> Rejection {
+  Rejection(:syntax, "unknown command, or the wrong arguments")
 }
 
-// What one client sends is shown to others, so it mustn't hold a terminal's control codes.
-fn printable(line: [u8]) -> Str? {
-  if line.all(is_printable) { line.utf8() } else { none }
+// ## Cutting a line
+
+type Input { unread: [u8] }
+
+fn Input.word(edit self) -> [u8] {
+  from_word = @unread[@unread.skip(0, blanks)..]
+  if from_word.is_empty() { fail wrong_words() }
+
+  end = from_word.find_in(blanks) else from_word.size
+  @unread = from_word[end..]
+  from_word[..end]
+}
+
+// The rest of the line keeps the blanks that are inside it.
+fn Input.rest(self) -> [u8] { @unread.trim_chars(blanks) }
+
+// ## Checking characters
+
+fn ascii(sent: [u8]) -> Str { text_of(sent, is_printable) }
+
+// A rig's name comes from the tokens file, so it may have any character outside ASCII, as `bänk-7`
+// does.
+fn rig_name(sent: [u8]) -> Str { text_of(sent, byte => is_printable(byte) or byte >= 0x80) }
+
+fn text_of(sent: [u8], is_allowed: fn(u8) -> Bool) -> Str {
+  if sent.all(is_allowed) and sent.utf8() is some(text) { return text }
+  fail Rejection(:syntax, "a request is printable ASCII")
 }
 
 fn is_printable(byte: u8) -> Bool { byte is ' '..='~' | '\t' }
 
-// A rig's name comes from the tokens file, so RECALL has to take one such as `bänk-7`.
-fn printable_but_for_rig(line: [u8]) -> Str? {
-  text = try line.utf8()
-  ["RECALL", rig, ..] = text.words().list() else return none
-  unprintable = line.count(byte => not is_printable(byte))
-  if unprintable == rig.bytes.count(byte => byte >= 0x80) { text } else { none }
-}
-
-// Returns the rest of a line that begins with these words, keeping the spaces inside it.
-fn text_after(line: Str, words: [Str]) -> Text {
-  var rest = line.trim()
-  for word in words { rest = rest.trim_prefix(word).trim_start() }
-  rest
-}
+// ## Parsing values
 
 fn parse_name(word: Str) -> Name {
   Name.of(word) else fail Rejection(:syntax, "a name has at most {state.max_name_size} characters")

@@ -65,6 +65,20 @@ test "apart from a reason, only a recall's rig can have letters outside ASCII" {
   expect parse(line) fails Rejection { reason: :syntax, .. }
 }
 
+test "a line's characters are checked first, then how many words it has, and then each in turn" {
+  long = "n".repeat(129)
+  (line, detail) = each(
+    ("JUSTIFY {long} lös", "a request is printable ASCII"),
+    ("DECISION {long} d lös", "a request is printable ASCII"),
+    ("RECALL {long}\u{7f}", "a request is printable ASCII"),
+    ("JUSTIFY {long} d", "unknown command, or the wrong arguments"),
+    ("DECISION {long} d ", "unknown command, or the wrong arguments"),
+    ("WITHDRAW {long} two \u{1b}", "a name has at most 128 characters"),
+    ("WITHDRAW v {long} \u{1b}", "expected a run's number"),
+  )
+  expect parse(line) fails Rejection(:syntax, detail)
+}
+
 test "a signer's count of rejected reports is written in digits" {
   rest = each(
     "2",
