@@ -27,6 +27,15 @@ pub type Query =
   | gaps(build: Name, after: Name?)
   | log(build: Name, after: EntryNumber)
 
+// Whether the request saves something when it's accepted.
+pub fn Request.is_write(self) -> Bool {
+  match self {
+    :decision(..) | :end(_) => true
+    :withdraw(..) | :recall(..) | :justify(..) | :retract(..) | :sign(..) => true
+    :begin(..) | :report(..) | :query(_) | :ping => false
+  }
+}
+
 // Returns the token from a connection's first line.
 pub fn parse_auth(line: [u8]) -> Text fails Rejection {
   if line.all(is_printable) and ascii(line).words().list() is ["AUTH", token] { return token }

@@ -6,7 +6,7 @@ import ./findings { examine, Finding, Tally }
 import ./open_run { Report }
 import ./protocol { Query }
 import ./rejection { Rejection }
-import ./state { EntryNumber, Name, RunNumber, State }
+import ./state { EntryNumber, Name, Recall, RunNumber, State }
 
 const page_size = 1_000
 
@@ -19,6 +19,12 @@ pub fn answer(saved: State, query: Query) -> List<Text> fails Rejection {
     :gaps(build, after) => gaps(saved, build, after)
     :log(build, after) => log(saved, build, after)
   }
+}
+
+// The runs that a recall withdrew, and then the signed builds that it had to leave alone.
+pub fn recall_lines(outcome: Recall) -> List<Text> {
+  withdrawn = outcome.withdrawn.map(each => "{each.build} {each.run} entry={each.entry}")
+  withdrawn + outcome.signed.map((build, counted) => "{build} signed runs={counted.size}")
 }
 
 fn runs(saved: State, build: Name, after: RunNumber) -> List<Text> {

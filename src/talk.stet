@@ -11,7 +11,7 @@ import ./open_run { OpenRun }
 import ./protocol { Query, Request }
 import ./rejection { Rejection }
 import ./review
-import ./state { database, Stamp, State }
+import ./state { database, EntryNumber, Stamp, State }
 
 const max_line_size = 8_192
 const sign_in_timeout = 1m
@@ -42,12 +42,12 @@ fn serve_requests(edit connection: listener.Connection, take session: Session) {
   loop {
     connection.mark_idle()
     line = connection.read_line(max_line_size)
-    var is_write = false
-    reply = {
-      request = protocol.parse(line)
-      is_write = request is not :begin(..) | :report(..) | :query(_) | :ping
-      session.respond(request)
-    } catch e {
+    request = protocol.parse(line) catch rejection {
+      // It's `syntax`, which closes the connection.
+      return connection.send("{rejection.reply()}\n")
+    }
+
+    reply = session.respond(request) catch e {
       match e {
         Rejection(rejection) if rejection.reason.closes_connection =>
           return connection.send("{rejection.reply()}\n")
@@ -67,7 +67,7 @@ fn serve_requests(edit connection: listener.Connection, take session: Session) {
 
     // `send` would hold a confirmation back until the requests behind it were done.
     connection.send("{reply}\n")
-    if is_write { connection.flush() }
+    if request.is_write() { connection.flush() }
   }
 }
 
@@ -95,50 +95,44 @@ fn Session.respond(edit self, request: Request) -> Text {
         database.change(rules.no_caller(), (state, tx) => state.save_run(run, verdict, tx.now))
       "OK {number}"
     }
-    :withdraw(build, run, reason) => {
-      number = database.change(rules.no_caller(), (state, tx) => {
-        state.withdraw(build, run, reason, @stamp(tx.now))
-      })
-
-      "OK {number}"
-    }
+    :withdraw(build, run, reason) =>
+      @save_entry((state, stamp) => state.withdraw(build, run, reason, stamp))
     :recall(rig, since, reason) => {
-      recall = database.change(rules.no_caller(), (state, tx) => {
-        state.recall(rig, since, reason, @stamp(tx.now))
-      })
-
-      withdrawn = recall.withdrawn.map(each => "{each.build} {each.run} entry={each.entry}")
-      listing(withdrawn + recall.signed.map((build, runs) => "{build} signed runs={runs.size}"))
+      outcome = @save_stamped((state, stamp) => state.recall(rig, since, reason, stamp))
+      listing(review.recall_lines(outcome))
     }
     :justify(build, name, condition, reason) => {
       checked = search(saved => saved.check_uncovered(build, name, condition))
-      number = database.change(rules.no_caller(), (state, tx) => {
-        state.justify(checked, reason, @stamp(tx.now))
-      })
-
-      "OK {number}"
+      @save_entry((state, stamp) => state.justify(checked, reason, stamp))
     }
-    :retract(build, name, condition, reason) => {
-      number = database.change(rules.no_caller(), (state, tx) => {
-        state.retract(build, name, condition, reason, @stamp(tx.now))
-      })
-
-      "OK {number}"
-    }
+    :retract(build, name, condition, reason) =>
+      @save_entry((state, stamp) => state.retract(build, name, condition, reason, stamp))
     :sign(build, rejected) => {
       checked = search(saved => saved.check_gap_free(build))
-      number = database.change(rules.no_caller(), (state, tx) => {
-        state.sign(checked, rejected, @stamp(tx.now))
-      })
-
-      "OK {number}"
+      @save_entry((state, stamp) => state.sign(checked, rejected, stamp))
     }
     :query(query) => listing(search(saved => review.answer(saved, query)))
     :ping => "OK"
   }
 }
 
-fn Session.stamp(self, at: Moment) -> Stamp { Stamp { reviewer: @client.name, at } }
+// Saves a change that adds one entry to a log, and replies with that entry's number.
+fn Session.save_entry(
+  self,
+  change: pure fn(edit State, Stamp) -> EntryNumber fails Rejection,
+) -> Text {
+  "OK {@save_stamped(change)}"
+}
+
+// Saves a change, which is given this reviewer's name and the time.
+fn Session.save_stamped<T: Copy + Owned>(
+  self,
+  change: pure fn(edit State, Stamp) -> T fails Rejection,
+) -> T {
+  database.change(rules.no_caller(), (state, tx) => {
+    change(edit state, Stamp { reviewer: @client.name, at: tx.now })
+  })
+}
 
 // The search for pairs can take seconds, so other connections are served while it runs.
 fn search<T: Copy + Owned>(look: pure fn(State) -> T fails Rejection) -> T {
