@@ -1,5 +1,6 @@
 // The stored data, and the rules that every change to it has to follow.
-part state_lemmas, state_log
+part state/log, state/withdrawing, state/recalling, state/justifying, state/signing
+part state/lemmas
 
 import server/saved_state
 import server/store
