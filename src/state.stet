@@ -1,6 +1,6 @@
-// The stored data, and the rules that every change to it has to follow.
+// The stored data.
 part state/log, state/withdrawing, state/recalling, state/justifying, state/signing
-part state/lemmas
+part state/rules, state/invariants, state/lemmas
 
 import server/saved_state
 import server/store
@@ -58,210 +58,6 @@ pub type State {
 pub State is store.Tables
 
 pub const database = saved_state.Database<State>.new()
-
-pub State is saved_state.Stored {
-  // This runs after every change, and nothing is saved if a rule is broken. Each `proved require`
-  // is also proved for every command, including any that's added later.
-  fn rules(before: State, after: State, edit tx: saved_state.Tx) {
-    only_adds = after.decisions.all_old_rows(before.decisions, _ => false)
-      and after.runs.all_old_rows(before.runs, _ => false)
-      and after.evidence.all_old_rows(before.evidence, _ => false)
-      and after.repeats.all_old_rows(before.repeats, _ => false)
-      and after.log.all_old_rows(before.log, _ => false)
-      and after.withdrawals.all_old_rows(before.withdrawals, _ => false)
-      and after.signatures.all_old_rows(before.signatures, _ => false)
-    kept_only_adds = tx.keeps_rule("nothing that's saved is changed or removed", only_adds)
-    proved require kept_only_adds
-
-    has_passed = after.evidence.all_changes(before.evidence, ((build, _, _), _, row) => {
-      row is some(number) and is_new_passing_run(before, after, build, number)
-    })
-
-    kept_has_passed =
-      tx.keeps_rule("evidence is saved with a passing run of its own build", has_passed)
-    proved require kept_has_passed
-
-    is_repeat = after.repeats.all_changes(
-      before.repeats,
-      ((build, name, reported, number), _, _) => {
-        after.evidence.has((build, name, reported))
-          and is_new_passing_run(before, after, build, number)
-      },
-    )
-
-    kept_is_repeat =
-      tx.keeps_rule("a repeat is of evidence, and is saved with a passing run", is_repeat)
-    proved require kept_is_repeat
-
-    is_logged = after.withdrawals.all_changes(
-      before.withdrawals,
-      (key, _, row) => is_new_entry(before, after, key.0, row),
-    )
-      and after.justifications.all_changes(before.justifications, (key, _, row) => {
-        is_new_entry(before, after, key.0, row)
-          or (row is none and logs_retraction(before, after, key.0, key.1))
-      })
-      and after.signatures.all_changes(
-        before.signatures,
-        (build, _, row) => is_new_entry(before, after, build, row),
-      )
-    kept_is_logged = tx.keeps_rule("what a reviewer does is logged in its own build", is_logged)
-    proved require kept_is_logged
-
-    kept_signed = tx.keeps_rule("a signed build never changes", spares_signed_builds(before, after))
-    proved require kept_signed
-
-    // A run's reports were checked against earlier States, and no proof follows it from those to
-    // this one. So they're checked again here.
-    tx.guard_rule("evidence fits its own build's expression", new_evidence_fits(before, after))
-
-    if not tx.skips_proof {
-      proved require after.follows(before)
-      proved require if before.is_valid() { after.is_valid() }
-    }
-  }
-}
-
-fn is_new_passing_run(before: State, after: State, build: Name, number: RunNumber) -> Bool {
-  after.runs.get((build, number))?.verdict == :passed and not before.runs.has((build, number))
-}
-
-fn is_new_entry(before: State, after: State, build: Name, row: EntryNumber?) -> Bool {
-  row is some(number) and after.log.has((build, number)) and not before.log.has((build, number))
-}
-
-fn logs_retraction(before: State, after: State, build: Name, name: Name) -> Bool {
-  number = before.log.count_under(build) + 1
-  is_new_entry(before, after, build, number)
-    and after.log.get((build, number)) is some(Entry { action: :retracted(decision, ..), .. })
-    and decision == name
-}
-
-fn spares_signed_builds(before: State, after: State) -> Bool {
-  after.decisions.all_changes(before.decisions, (key, _, _) => not before.is_signed(key.0))
-    and after.runs.all_changes(before.runs, (key, _, _) => not before.is_signed(key.0))
-    and after.evidence.all_changes(before.evidence, (key, _, _) => not before.is_signed(key.0))
-    and after.repeats.all_changes(before.repeats, (key, _, _) => not before.is_signed(key.0))
-    and after.log.all_changes(before.log, (key, _, _) => not before.is_signed(key.0))
-    and after.withdrawals.all_changes(
-      before.withdrawals,
-      (key, _, _) => not before.is_signed(key.0),
-    )
-    and after.justifications.all_changes(
-      before.justifications,
-      (key, _, _) => not before.is_signed(key.0),
-    )
-}
-
-fn new_evidence_fits(before: State, after: State) -> Bool {
-  // They're grouped so that each decision is parsed once.
-  var added = Map<(Name, Name), List<Evaluation>>()
-  _ = after.evidence.all_changes(before.evidence, ((build, name, reported), _, _) => {
-    added.get_or_insert((build, name), []).push(reported)
-    true
-  })
-
-  added.all((key, reported) => {
-    root = parse_saved(after.decisions.get(key) else return false).expression
-    reported.all(each => root.can_produce(each))
-  })
-}
-
-// Nothing that `earlier` had is changed, apart from justifications. Any new report is from a run
-// that ended since, and any new justification from an entry that was made since. A build is just as
-// it was if it had been signed, or if it has no new decision, run or entry.
-pub spec fn State.follows(self, earlier: State) -> Bool {
-  (every key: (Name, Name) {
-    if earlier.decisions.row(key) is some(row) { @decisions.row(key) == row }
-  })
-    and every key: (Name, RunNumber) {
-      if earlier.runs.row(key) is some(row) { @runs.row(key) == row }
-    }
-    and every key: EvidenceKey {
-      if earlier.evidence.row(key) is some(row) { @evidence.row(key) == row }
-    }
-    and every key: RepeatKey {
-      if earlier.repeats.row(key) is some(row) { @repeats.row(key) == row }
-    }
-    and every key: (Name, EntryNumber) {
-      if earlier.log.row(key) is some(row) { @log.row(key) == row }
-    }
-    and every key: (Name, RunNumber) {
-      if earlier.withdrawals.row(key) is some(row) { @withdrawals.row(key) == row }
-    }
-    and every build: Name { @run_count(build) >= earlier.run_count(build) }
-    and every key: EvidenceKey {
-      if @evidence.row(key) is some(number) and earlier.evidence.row(key) is none {
-        earlier.run_count(key.0) < number <= @run_count(key.0)
-      }
-    }
-    and every key: RepeatKey {
-      if @repeats.row(key) is not none and earlier.repeats.row(key) is none {
-        earlier.run_count(key.0) < key.3
-      }
-    }
-    and every key: (Name, Name, Condition) {
-      if @justifications.row(key) is some(number) and earlier.justifications.row(key) != number {
-        earlier.log.row((key.0, number)) is none and @is_justifying((key.0, number), key.1)
-      }
-    }
-    and every build: Name {
-      @change_count(build) >= earlier.change_count(build)
-        and if earlier.is_signed(build) or @change_count(build) == earlier.change_count(build) {
-          @agrees_on(build, earlier)
-        }
-    }
-}
-
-// The entry is a JUSTIFY's, for one of this decision's conditions.
-pub spec fn State.is_justifying(self, entry: (Name, EntryNumber), name: Name) -> Bool {
-  @log.row(entry) is some(Entry { action: :justified(decision, ..), .. }) and decision == name
-}
-
-// Both have just the same rows for this build.
-pub spec fn State.agrees_on(self, build: Name, other: State) -> Bool {
-  @signatures.row(build) == other.signatures.row(build)
-    and every key: (Name, Name) {
-      key.0 != build or @decisions.row(key) == other.decisions.row(key)
-    }
-    and every key: (Name, RunNumber) { key.0 != build or @runs.row(key) == other.runs.row(key) }
-    and every key: EvidenceKey {
-      key.0 != build or @evidence.row(key) == other.evidence.row(key)
-    }
-    and every key: RepeatKey {
-      key.0 != build or @repeats.row(key) == other.repeats.row(key)
-    }
-    and every key: (Name, EntryNumber) { key.0 != build or @log.row(key) == other.log.row(key) }
-    and every key: (Name, RunNumber) {
-      key.0 != build or @withdrawals.row(key) == other.withdrawals.row(key)
-    }
-    and every key: (Name, Name, Condition) {
-      key.0 != build or @justifications.row(key) == other.justifications.row(key)
-    }
-}
-
-// No row is about a run that's still to come, and a repeat is later than what it repeats.
-pub spec fn State.is_valid(self) -> Bool {
-  (every key: EvidenceKey {
-    if @evidence.row(key) is some(first) { first <= @run_count(key.0) }
-  })
-    and every key: RepeatKey {
-      if @repeats.row(key) is not none {
-        @evidence.row((key.0, key.1, key.2)) is some(first) and first < key.3 <= @run_count(key.0)
-      }
-    }
-    and every key: (Name, RunNumber) {
-      if @withdrawals.row(key) is not none { @runs.row(key) is not none }
-    }
-}
-
-spec fn State.run_count(self, build: Name) -> Int { @runs.count_in(:under(build)) }
-
-spec fn State.change_count(self, build: Name) -> Int {
-  @decisions.count_in(:under(build)) + @run_count(build) + @log.count_in(:under(build))
-}
-
-pub fn State.new() -> State { State {} }
 
 // ## Decisions
 
