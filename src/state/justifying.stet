@@ -1,17 +1,6 @@
 // Records why a condition needs no pair, and retracts such a justification.
 part of state
 
-// Two reports that runs stand by make a pair for the condition.
-pub spec fn State.is_covered(self, build: Name, name: Name, condition: Condition) -> Bool {
-  any a: Evaluation {
-    any b: Evaluation {
-      @has_evidence(build, Report { decision: name, evaluation: a })
-        and @has_evidence(build, Report { decision: name, evaluation: b })
-        and supports(a, b, condition)
-    }
-  }
-}
-
 // A condition that had no pair when its decision had this many reports.
 pub type Uncovered { build: Name, name: Name, condition: Condition, label: Text, reports: Int }
 
