@@ -40,7 +40,7 @@ pub fn OpenRun.report(edit self, saved: State, decision: Name, values: Str, outc
 
   // One that it could have produced is never called a contradiction, and is kept if there's room.
   claim if as_sent(decision, values, outcome) is some(sent) and saved.could_produce(@build, sent) {
-    not fails Rejection { reason: :contradiction, .. }
+    not fails Rejection { kind: :contradiction, .. }
       and if saved.uploaded(@build, decision) is some(known)
           and values.size == known.conditions.size
           and ((old @reports).size < 100_000 or (old @reports).has(sent)) {

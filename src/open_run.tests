@@ -7,7 +7,7 @@ fn kept_reports(saved: State, build: Name) -> Text {
     values = number.to_radix(3, 3).replace("0", "F").replace("1", "T").replace("2", "-")
     for outcome in ["F", "T"] {
       run.report(saved, "d", values, outcome) catch rejection {
-        expect rejection.reason == :contradiction
+        expect rejection.kind == :contradiction
       }
     }
   }

@@ -44,7 +44,7 @@ test "a time in any other form is refused" {
     "2027-02-29T08:00:00Z",
     "2016-12-31T23:59:60Z",
   )
-  expect parse("RECALL bench {since} why") fails Rejection { reason: :syntax, .. }
+  expect parse("RECALL bench {since} why") fails Rejection { kind: :syntax, .. }
 }
 
 test "apart from a reason, only a recall's rig can have letters outside ASCII" {
@@ -62,7 +62,7 @@ test "apart from a reason, only a recall's rig can have letters outside ASCII" {
     "JUSTIFY v d lös why",
     "RETRACT v d lös why",
   )
-  expect parse(line) fails Rejection { reason: :syntax, .. }
+  expect parse(line) fails Rejection { kind: :syntax, .. }
 }
 
 test "a line's characters are checked first, then how many words it has, and then each in turn" {
@@ -93,7 +93,7 @@ test "a signer's count of rejected reports is written in digits" {
     "rejected= 1",
     "rejected=1 why",
   )
-  expect parse("SIGN v {rest}") fails Rejection { reason: :syntax, .. }
+  expect parse("SIGN v {rest}") fails Rejection { kind: :syntax, .. }
 }
 
 // ## Reasons
@@ -108,7 +108,7 @@ const reason_heads = [
 
 // Returns the reason as it would be saved, or none if the request is a syntax error.
 fn reason_taken(head: Str, sent: [u8]) -> Text? {
-  request = parse(concat([head, " ", sent])) catch Rejection { reason: :syntax, .. } { return none }
+  request = parse(concat([head, " ", sent])) catch Rejection { kind: :syntax, .. } { return none }
   match request {
     :withdraw(_, _, reason) | :recall(_, _, reason) => reason
     :justify(_, _, _, reason) | :retract(_, _, _, reason) => reason

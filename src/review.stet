@@ -6,7 +6,7 @@ import ./findings { examine, Finding, Tally }
 import ./open_run { Report }
 import ./protocol { Query }
 import ./rejection { Rejection }
-import ./state { EntryNumber, Name, Recall, RunNumber, State }
+import ./state { EntryNumber, Name, RecallOutcome, RunNumber, State }
 
 const page_size = 1_000
 
@@ -22,7 +22,7 @@ pub fn answer(saved: State, query: Query) -> List<Text> fails Rejection {
 }
 
 // The runs that a recall withdrew, and then the signed builds that it had to leave alone.
-pub fn recall_lines(outcome: Recall) -> List<Text> {
+pub fn recall_lines(outcome: RecallOutcome) -> List<Text> {
   withdrawn = outcome.withdrawn.map(each => "{each.build} {each.run} entry={each.entry}")
   withdrawn + outcome.signed.map((build, counted) => "{build} signed runs={counted.size}")
 }
@@ -172,12 +172,12 @@ fn Subject.pair(self, first: Evaluation, second: Evaluation) -> Text {
 fn Subject.cite(self, cited: Evaluation) -> Text {
   claim (result == "{cited.format(@decision.conditions.size)} needed")
     == not @saved.has_evidence(@build, Report { decision: @name, evaluation: cited })
-  claim if @saved.first_run_with(@build, @name, cited) is some((first, its_run)) {
-    result == "{cited.format(@decision.conditions.size)} run={first} test={its_run.test}"
+  claim if @saved.earliest_standing_run(@build, @name, cited) is some((earliest, its_run)) {
+    result == "{cited.format(@decision.conditions.size)} run={earliest} test={its_run.test}"
   }
 
   values = cited.format(@decision.conditions.size)
-  (number, run) = @saved.first_run_with(@build, @name, cited) else return "{values} needed"
+  (number, run) = @saved.earliest_standing_run(@build, @name, cited) else return "{values} needed"
   "{values} run={number} test={run.test}"
 }
 

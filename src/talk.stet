@@ -49,7 +49,7 @@ fn serve_requests(edit connection: listener.Connection, take session: Session) {
 
     reply = session.respond(request) catch e {
       match e {
-        Rejection(rejection) if rejection.reason.closes_connection =>
+        Rejection(rejection) if rejection.kind.closes_connection =>
           return connection.send("{rejection.reply()}\n")
         Rejection(rejection) => rejection.reply()
         error.Error(failure) => {

@@ -116,8 +116,8 @@ fn review_on_both(
     :retract(pick) => ("RETRACT {build.name} pace {labels[pick % 3]} why", saved.retract(pick % 3))
     :sign(none) => ("SIGN {build.name}", saved.sign(0))
     :sign(some(pick)) => {
-      accepted = [saved.rejected(), saved.rejected() + 1, saved.rejected() / 2][pick % 3]
-      ("SIGN {build.name} rejected={accepted}", saved.sign(accepted))
+      known_rejected = [saved.rejected(), saved.rejected() + 1, saved.rejected() / 2][pick % 3]
+      ("SIGN {build.name} rejected={known_rejected}", saved.sign(known_rejected))
     }
   }
 

@@ -22,10 +22,10 @@ fn with_recalled_rig(scenario: fn()) {
 }
 
 // Sends each request on a new connection, which a refusal may close.
-fn expect_refusals(who: Str, requests: [Str], reason: Str) {
+fn expect_refusals(who: Str, requests: [Str], kind: Str) {
   for request in requests {
     sign_in("{who}-once")
-    expect send("{who}-once", request).starts_with("ERR {reason} ")
+    expect send("{who}-once", request).starts_with("ERR {kind} ")
     close("{who}-once")
   }
 }

@@ -55,7 +55,7 @@ test "whatever arrives with SIGN, a signed build has just the rejected reports t
     justify_firmware()
     expect run_pace("rig", "fw", "t", ["TT T"], "passed") == "OK 5"
     _ = send("rig", "BEGIN fw late\nEVAL pace TT T\nEVAL pace TT T")
-    (sign, accepted) = each(("SIGN fw", 0), ("SIGN fw rejected=1", 1), ("SIGN fw rejected=3", 3))
+    (sign, known) = each(("SIGN fw", 0), ("SIGN fw rejected=1", 1), ("SIGN fw rejected=3", 3))
     requests = [("reviewer", sign), ("bo", "WITHDRAW fw 5 why"), ("rig", "END passed")]
     replies = simulate(only: [], () => tasks.map(requests, ((who, request)) => send(who, request)))
 
@@ -63,7 +63,7 @@ test "whatever arrives with SIGN, a signed build has just the rejected reports t
     expect send("ci", "COVERAGE fw").contains(" signed") == is_signed
     standing = runs_without_times("RUNS fw").filter(line => line.contains(" passed "))
     rejected = standing.sum(line => line.cut_last('=').1?.to_int() else panic("RUNS gave no count"))
-    if is_signed { expect rejected == accepted }
+    if is_signed { expect rejected == known }
   })
 }
 

@@ -43,7 +43,7 @@ pub fn State.decision(self, build: Name, name: Name) -> Decision fails Rejection
   claim if succeeds {
     @uploaded(build, name) == some(result)
   } else {
-    @uploaded(build, name) is none and fails Rejection { reason: :missing, .. }
+    @uploaded(build, name) is none and fails Rejection { kind: :missing, .. }
   }
 
   source =

@@ -35,7 +35,7 @@ pub spec fn State.is_covered(self, build: Name, name: Name, condition: Condition
 }
 
 // Returns the run to cite for a row of `evidence`, unless all that reported it are withdrawn.
-fn State.standing_run(self, key: EvidenceKey, first: RunNumber) -> RunNumber? {
+fn State.run_to_cite(self, key: EvidenceKey, first: RunNumber) -> RunNumber? {
   proved require @evidence.row(key) == first
   claim match result {
     some(run) => @stands_by(key, run) and if @is_valid() { @cites(key, run) }
@@ -82,7 +82,7 @@ pub fn State.evaluations(self, build: Name, name: Name) -> List<Evaluation> {
 
     key = row.key()
     prove key == (build, name, key.2)
-    if @standing_run(key, row.value()) is some(run) { cited.push((run, key.2)) }
+    if @run_to_cite(key, row.value()) is some(run) { cited.push((run, key.2)) }
   }
 
   oldest_first = cited.sorted()
@@ -131,19 +131,20 @@ pub fn State.tally(self, build: Name, name: Name) -> Tally fails Rejection {
   Tally.of(decision, evidence, @justified(build, name))
 }
 
-pub fn State.first_run_with(
+// Returns none if no standing run reported the evaluation.
+pub fn State.earliest_standing_run(
   self,
   build: Name,
   name: Name,
   reported: Evaluation,
 ) -> (RunNumber, Run)? {
-  claim if result is some((first, run)) {
-    @stands_by((build, name, reported), first)
-      and @runs.row((build, first)) == run
-      and if @is_valid() { @cites((build, name, reported), first) }
+  claim if result is some((earliest, run)) {
+    @stands_by((build, name, reported), earliest)
+      and @runs.row((build, earliest)) == run
+      and if @is_valid() { @cites((build, name, reported), earliest) }
   }
 
   key = (build, name, reported)
-  number = try @standing_run(key, try @evidence.get(key))
+  number = try @run_to_cite(key, try @evidence.get(key))
   (number, @runs.get((build, number)) else panic("evidence is saved along with its run"))
 }

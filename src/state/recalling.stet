@@ -4,13 +4,13 @@ part of state
 const max_runs_per_recall = 10_000
 
 // A run that a recall withdrew, and the entry that says so.
-pub data Recalled { build: Name, run: RunNumber, entry: EntryNumber }
+pub data WithdrawnRun { build: Name, run: RunNumber, entry: EntryNumber }
 
 // The runs that a recall can't withdraw because their builds are signed, by build in BUILDS's
 // order.
 pub type SignedRuns = Map<Name, List<RunNumber>>
 
-pub data Recall { withdrawn: List<Recalled>, signed: SignedRuns }
+pub data RecallOutcome { withdrawn: List<WithdrawnRun>, signed: SignedRuns }
 
 // It's a standing run of that rig, from `since` on.
 spec fn State.is_in_doubt(self, key: (Name, RunNumber), rig: Str, since: Moment) -> Bool {
@@ -36,8 +36,13 @@ spec fn counts_each_once(signed: SignedRuns) -> Bool {
   }
 }
 
-pub fn State.recall(edit self, rig: Str, since: Moment, reason: Reason, stamp: Stamp) -> Recall
-    fails Rejection {
+pub fn State.recall(
+  edit self,
+  rig: Str,
+  since: Moment,
+  reason: Reason,
+  stamp: Stamp,
+) -> RecallOutcome fails Rejection {
   // Another rig's run, or one that ended before `since`, counts just as it did.
   claim every key: (Name, RunNumber) {
     if @runs.row(key) is some(run) and (run.rig != rig or run.ended < since) {
@@ -67,15 +72,15 @@ pub fn State.recall(edit self, rig: Str, since: Moment, reason: Reason, stamp: S
   }
 
   (found, signed) = @runs_to_recall(rig, since)
-  var recalled = List<Recalled>()
+  var recalled = List<WithdrawnRun>()
   for done, (build, run) in found {
     invariant recalled.size == done and @has_recalled(old self, found, recalled, reason, stamp)
 
     entry = @withdraw(build, run, reason, stamp)
-    recalled.push(Recalled { build, run, entry })
+    recalled.push(WithdrawnRun { build, run, entry })
   }
 
-  Recall { withdrawn: recalled, signed }
+  RecallOutcome { withdrawn: recalled, signed }
 }
 
 // `listed` has the first of these runs, in order. Each was withdrawn by a new entry, and nothing
@@ -84,7 +89,7 @@ spec fn State.has_recalled(
   self,
   earlier: State,
   keys: [(Name, RunNumber)],
-  listed: [Recalled],
+  listed: [WithdrawnRun],
   reason: Reason,
   stamp: Stamp,
 ) -> Bool {
@@ -120,10 +125,10 @@ fn State.runs_to_recall(self, rig: Str, since: Moment) -> (List<(Name, RunNumber
   }
 
   claim succeeds
-    or (fails Rejection { reason: :missing, .. })
+    or (fails Rejection { kind: :missing, .. })
     or any keys: List<(Name, RunNumber)> { @are_too_many_to_recall(keys, rig, since) }
 
-  claim (fails Rejection { reason: :missing, .. }) == every key: (Name, RunNumber) {
+  claim (fails Rejection { kind: :missing, .. }) == every key: (Name, RunNumber) {
     if @runs.row(key) is some(run) { run.rig != rig }
   }
 

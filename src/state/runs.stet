@@ -14,7 +14,7 @@ pub fn State.save_run(edit self, run: OpenRun, verdict: Verdict, ended: Moment) 
     fails Rejection {
   // Only a signature turns a run away, or a suggestion in it would be lost.
   claim if (old self).is_signed(run.build) {
-    fails Rejection { reason: :signed, .. } and identical(self, old self)
+    fails Rejection { kind: :signed, .. } and identical(self, old self)
   } else {
     succeeds
   }

@@ -84,8 +84,8 @@ fn State.rejected_reports(self, build: Name) -> Int {
   total
 }
 
-// `accepted` is how many rejected reports the signer knows of.
-pub fn State.sign(edit self, checked: GapFree, accepted: Size, stamp: Stamp) -> EntryNumber
+// `known_rejected` is the K of `SIGN build rejected=K`.
+pub fn State.sign(edit self, checked: GapFree, known_rejected: Size, stamp: Stamp) -> EntryNumber
     fails Rejection {
   claim if succeeds {
     @is_signed(checked.build)
@@ -95,16 +95,17 @@ pub fn State.sign(edit self, checked: GapFree, accepted: Size, stamp: Stamp) -> 
   // Whatever was saved during the search, a build has no gaps when it's signed.
   claim if succeeds and (old self).follows(checked.searched) { @has_no_gaps(checked.build) }
 
-  // Its standing runs then have just as many rejected reports as the signer accepted.
-  spec is_accepted = (old self).rejected_in((old @runs).keys_in(:under(checked.build))) == accepted
-  claim if succeeds { is_accepted }
+  // Its standing runs then have just as many rejected reports as the signer knows of.
+  spec is_true_sum =
+    (old self).rejected_in((old @runs).keys_in(:under(checked.build))) == known_rejected
+  claim if succeeds { is_true_sum }
   claim identical(self, State { ..old self, log: @log, signatures: @signatures })
   claim if fails { identical(self, old self) }
 
   // Nothing else stops a build that's still as it was when it was checked.
   claim if not (old self).is_signed(checked.build)
       and (old self).change_count(checked.build) == checked.revision {
-    succeeds == is_accepted
+    succeeds == is_true_sum
   }
 
   GapFree { build, revision, .. } = checked
@@ -114,7 +115,7 @@ pub fn State.sign(edit self, checked: GapFree, accepted: Size, stamp: Stamp) -> 
   }
 
   rejected = @rejected_reports(build)
-  if rejected != accepted { fail Rejection(:rejected, "{rejected}") }
+  if rejected != known_rejected { fail Rejection(:rejected, "{rejected}") }
 
   number = @add_entry(build, :signed, stamp)
   @signatures.insert(build, number)

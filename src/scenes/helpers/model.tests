@@ -140,10 +140,10 @@ pub fn Saved.retract(edit self, chosen: Size) -> Text {
   @log()
 }
 
-pub fn Saved.sign(edit self, accepted: Int) -> Text {
+pub fn Saved.sign(edit self, known_rejected: Int) -> Text {
   if @is_signed { return "ERR signed" }
   if @count("uncovered") > 0 { return "ERR gaps {@count("uncovered")}" }
-  if @rejected() != accepted { return "ERR rejected {@rejected()}" }
+  if @rejected() != known_rejected { return "ERR rejected {@rejected()}" }
   @is_signed = true
   @log()
 }
