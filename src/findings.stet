@@ -2,7 +2,7 @@
 import ./decision { Decision }
 import ./evaluation { Condition, Conditions, Evaluation, max_conditions }
 import ./expression { Expression }
-import ./pairs { find_pairs, is_right, Pair, supports }
+import ./pairs { find_pairs, is_first_pair, Pair, supports }
 import ./suggest { decides, suggest, Suggestion }
 
 pub type Finding = covered(Evaluation, Evaluation) | justified | uncovered(Suggestion)
@@ -98,7 +98,7 @@ pub spec fn Finding.is_true_of(
 ) -> Bool {
   match self {
     :covered(a, b) => supports(a, b, chosen) and any pair: Pair {
-      is_right(pair, evidence, evidence.size, chosen)
+      is_first_pair(pair, evidence, chosen)
         and a == evidence[pair.earlier]
         and b == evidence[pair.later]
     }

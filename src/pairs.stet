@@ -58,7 +58,10 @@ pub data Pair { earlier: Size, later: Size }
 pub fn find_pairs(evaluations: [Evaluation]) -> List<Pair?> {
   claim result.size == max_conditions
   claim every chosen in 0..max_conditions {
-    is_right(result[chosen], evaluations, evaluations.size, chosen)
+    match result[chosen] {
+      some(pair) => is_first_pair(pair, evaluations, chosen)
+      none => has_no_pair(evaluations, evaluations.size, chosen)
+    }
   }
 
   var search = Search { evaluations, found: List.filled(max_conditions, none) }
@@ -70,25 +73,18 @@ pub fn find_pairs(evaluations: [Evaluation]) -> List<Pair?> {
   search.found
 }
 
-// Either the answer is the first pair to support the condition, or no two of the first `searched`
-// evaluations do.
-pub spec fn is_right(
-  answer: Pair?,
-  evaluations: [Evaluation],
-  searched: Int,
-  chosen: Condition,
-) -> Bool {
-  match answer {
-    some(pair) => pair.earlier < pair.later < evaluations.size
-      and supports(evaluations[pair.earlier], evaluations[pair.later], chosen)
-      and has_no_pair(evaluations, pair.later, chosen)
-      and every i in 0..pair.earlier {
-        not supports(evaluations[i], evaluations[pair.later], chosen)
-      }
-    none => has_no_pair(evaluations, searched, chosen)
-  }
+// Of all the pairs that support the condition, this one was completed first. If several were
+// completed at once, it has the earliest first half.
+pub spec fn is_first_pair(pair: Pair, evaluations: [Evaluation], chosen: Condition) -> Bool {
+  pair.earlier < pair.later < evaluations.size
+    and supports(evaluations[pair.earlier], evaluations[pair.later], chosen)
+    and has_no_pair(evaluations, pair.later, chosen)
+    and every i in 0..pair.earlier {
+      not supports(evaluations[i], evaluations[pair.later], chosen)
+    }
 }
 
+// No two of the first `searched` evaluations support the condition.
 pub spec fn has_no_pair(evaluations: [Evaluation], searched: Int, chosen: Condition) -> Bool {
   every j in 0..min(searched, evaluations.size) {
     every i in 0..j { not supports(evaluations[i], evaluations[j], chosen) }

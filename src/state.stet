@@ -9,7 +9,7 @@ import server/store
 import ./decision { Decision }
 import ./evaluation { Condition, Conditions, Evaluation }
 import ./findings { covers, Tally }
-import ./pairs { find_pairs, is_right, Pair, supports }
+import ./pairs { find_pairs, is_first_pair, Pair, supports }
 import ./open_run { OpenRun, Report }
 import ./rejection { Rejection }
 

@@ -92,11 +92,11 @@ pub proof fn evaluation_keeps_place(
 // A condition's first pair is still its first, if both halves keep their places.
 pub proof fn first_pair_stays(was: [Evaluation], now: [Evaluation], chosen: Condition) {
   claim every first: Pair {
-    if is_right(first, was, was.size, chosen)
+    if is_first_pair(first, was, chosen)
         and keeps_place(was, now, first.earlier)
         and keeps_place(was, now, first.later) {
       covers(now, chosen) and every pair: Pair {
-        if is_right(pair, now, now.size, chosen) {
+        if is_first_pair(pair, now, chosen) {
           now[pair.earlier] == was[first.earlier] and now[pair.later] == was[first.later]
         }
       }
@@ -105,7 +105,7 @@ pub proof fn first_pair_stays(was: [Evaluation], now: [Evaluation], chosen: Cond
     if now.find(was[first.earlier]) is some(i) and now.find(was[first.later]) is some(j) {
       prove i < j
       prove every pair: Pair {
-        if is_right(pair, now, now.size, chosen) { pair.later == j }
+        if is_first_pair(pair, now, chosen) { pair.later == j }
       }
     }
   }
