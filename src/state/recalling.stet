@@ -12,13 +12,12 @@ pub type SignedRuns = Map<Name, List<RunNumber>>
 
 pub data RecallOutcome { withdrawn: List<WithdrawnRun>, signed: SignedRuns }
 
+// What a recall finds, before it changes anything.
+data RunsInDoubt { to_withdraw: List<(Name, RunNumber)>, signed: SignedRuns }
+
 // It's a standing run of that rig, from `since` on.
 spec fn State.is_in_doubt(self, key: (Name, RunNumber), rig: Str, since: Moment) -> Bool {
-  @runs.row(key) is some(run)
-    and run.rig == rig
-    and run.ended >= since
-    and run.verdict is :passed
-    and @withdrawals.row(key) is none
+  @stands(key) and @runs.row(key) is some(run) and run.rig == rig and run.ended >= since
 }
 
 spec fn State.is_recallable(self, key: (Name, RunNumber), rig: Str, since: Moment) -> Bool {
@@ -63,24 +62,25 @@ pub fn State.recall(
   claim if fails { identical(self, old self) }
 
   // It's refused only if its search is. It withdraws, logs and lists just the runs that were found.
-  claim if (old self).runs_to_recall(rig, since) returns (keys, _) {
+  claim if (old self).runs_in_doubt(rig, since) returns in_doubt {
     succeeds
-      and result.withdrawn.size == keys.size
-      and @has_recalled(old self, keys, result.withdrawn, reason, stamp)
+      and result.withdrawn.size == in_doubt.to_withdraw.size
+      and @has_recalled(old self, in_doubt.to_withdraw, result.withdrawn, reason, stamp)
   } else {
     fails
   }
 
-  (found, signed) = @runs_to_recall(rig, since)
-  var recalled = List<WithdrawnRun>()
-  for done, (build, run) in found {
-    invariant recalled.size == done and @has_recalled(old self, found, recalled, reason, stamp)
+  RunsInDoubt { to_withdraw, signed } = @runs_in_doubt(rig, since)
+  var withdrawn = List<WithdrawnRun>()
+  for done, (build, run) in to_withdraw {
+    invariant withdrawn.size == done
+      and @has_recalled(old self, to_withdraw, withdrawn, reason, stamp)
 
     entry = @withdraw(build, run, reason, stamp)
-    recalled.push(WithdrawnRun { build, run, entry })
+    withdrawn.push(WithdrawnRun { build, run, entry })
   }
 
-  RecallOutcome { withdrawn: recalled, signed }
+  RecallOutcome { withdrawn, signed }
 }
 
 // `listed` has the first of these runs, in order. Each was withdrawn by a new entry, and nothing
@@ -110,17 +110,18 @@ spec fn State.has_recalled(
 }
 
 // The clock can be set back, so a build's runs may not be in the order of their times.
-fn State.runs_to_recall(self, rig: Str, since: Moment) -> (List<(Name, RunNumber)>, SignedRuns)
-    fails Rejection {
+fn State.runs_in_doubt(self, rig: Str, since: Moment) -> RunsInDoubt fails Rejection {
   claim if succeeds {
-    result.0.size <= 10_000
-      and is_ascending(result.0)
-      and every key: (Name, RunNumber) { result.0.has(key) == @is_recallable(key, rig, since) }
+    result.to_withdraw.size <= 10_000
+      and is_ascending(result.to_withdraw)
+      and every key: (Name, RunNumber) {
+        result.to_withdraw.has(key) == @is_recallable(key, rig, since)
+      }
   }
 
   claim if succeeds {
-    counts_each_once(result.1) and every key: (Name, RunNumber) {
-      is_counted(result.1, key) == (@is_in_doubt(key, rig, since) and @is_signed(key.0))
+    counts_each_once(result.signed) and every key: (Name, RunNumber) {
+      is_counted(result.signed, key) == (@is_in_doubt(key, rig, since) and @is_signed(key.0))
     }
   }
 
@@ -160,10 +161,9 @@ fn State.runs_to_recall(self, rig: Str, since: Moment) -> (List<(Name, RunNumber
     run = row.value()
     if run.rig != rig { continue }
     is_known = true
-    if run.verdict is :failed or run.ended < since { continue }
+    if run.ended < since or not @is_standing(row.key(), run) { continue }
 
     (build, number) = row.key()
-    if @is_withdrawn(build, number) { continue }
     if @is_signed(build) {
       signed.get_or_insert(build, []).push(number)
       continue
@@ -178,7 +178,7 @@ fn State.runs_to_recall(self, rig: Str, since: Moment) -> (List<(Name, RunNumber
 
   if not is_known { fail Rejection(:missing, "no run came from {rig}") }
 
-  (found, signed)
+  RunsInDoubt { to_withdraw: found, signed }
 }
 
 spec fn State.are_too_many_to_recall(

@@ -1,6 +1,23 @@
 // The runs that have ended, and how one is saved along with its reports.
 part of state
 
+// A run stands if it passed and hasn't been withdrawn. Only standing runs are evidence.
+spec fn State.stands(self, key: (Name, RunNumber)) -> Bool {
+  @runs.row(key) is some(run) and run.verdict is :passed and @withdrawals.row(key) is none
+}
+
+// This takes the run's row from a caller that has already read it.
+fn State.is_standing(self, key: (Name, RunNumber), run: Run) -> Bool {
+  proved require @runs.row(key) == run
+  claim result == @stands(key)
+
+  run.verdict is :passed and not @withdrawals.has(key)
+}
+
+pub fn State.is_withdrawn(self, build: Name, run: RunNumber) -> Bool {
+  @withdrawals.has((build, run))
+}
+
 pub fn State.runs_after(
   self,
   build: Name,

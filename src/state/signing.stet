@@ -54,8 +54,7 @@ fn State.revision(self, build: Name) -> Int {
 
 // A run's `rejected=` if it stands, and otherwise 0.
 spec fn State.rejected_if_standing(self, key: (Name, RunNumber)) -> Int {
-  run = @runs.row(key) else return 0
-  if run.verdict is :passed and @withdrawals.row(key) is none { run.rejected } else { 0 }
+  if @stands(key) and @runs.row(key) is some(run) { run.rejected } else { 0 }
 }
 
 spec fn State.rejected_in(self, keys: [(Name, RunNumber)]) -> Int {
@@ -78,7 +77,7 @@ fn State.rejected_reports(self, build: Name) -> Int {
     prove done < keys.size and row.key() == keys[done]
     spec done += 1
     run = row.value()
-    if run.verdict is :passed and not @is_withdrawn(build, row.key().1) { total += run.rejected }
+    if @is_standing(row.key(), run) { total += run.rejected }
   }
 
   total

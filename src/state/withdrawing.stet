@@ -1,10 +1,6 @@
 // Takes a run out of the evidence.
 part of state
 
-pub fn State.is_withdrawn(self, build: Name, run: RunNumber) -> Bool {
-  @withdrawals.has((build, run))
-}
-
 pub fn State.withdraw(
   edit self,
   build: Name,
@@ -12,10 +8,7 @@ pub fn State.withdraw(
   reason: Reason,
   stamp: Stamp,
 ) -> EntryNumber fails Rejection {
-  claim succeeds
-    == (not (old self).is_signed(build)
-      and (old @runs).row((build, run))?.verdict == :passed
-      and not (old self).is_withdrawn(build, run))
+  claim succeeds == (not (old self).is_signed(build) and (old self).stands((build, run)))
   claim if succeeds {
     @has_logged(old self, build, result, Entry { action: :withdrew(run, reason), stamp })
   }
