@@ -1,15 +1,13 @@
 import ./decision { Decision }
+import ./generated { reports_of_three }
 
 // Tries every report of three conditions, and lists those that are accepted.
 fn accepted_reports(source: Str) -> Text {
   root = Decision.parse(source).expression
   var accepted = List<Text>()
-  for number in 0..27 {
-    values = number.to_radix(3, 3).replace("0", "F").replace("1", "T").replace("2", "-")
-    for outcome in ["F", "T"] {
-      report = Evaluation.parse(values, outcome) else panic("the letters are valid")
-      if root.can_produce(report) { accepted.push("{values} {outcome}") }
-    }
+  for (values, outcome) in reports_of_three() {
+    report = Evaluation.parse(values, outcome) else panic("the letters are valid")
+    if root.can_produce(report) { accepted.push("{values} {outcome}") }
   }
 
   accepted.join(", ")

@@ -1,14 +1,12 @@
 import ./decision { Decision }
+import ./generated { reports_of_three }
 
 // Sends every report of three conditions, and lists those that the run keeps.
 fn kept_reports(saved: State, build: Name) -> Text {
   var run = OpenRun.begin(saved, build, "t", "bench")
-  for number in 0..27 {
-    values = number.to_radix(3, 3).replace("0", "F").replace("1", "T").replace("2", "-")
-    for outcome in ["F", "T"] {
-      run.report(saved, "d", values, outcome) catch rejection {
-        expect rejection.kind == :contradiction
-      }
+  for (values, outcome) in reports_of_three() {
+    run.report(saved, "d", values, outcome) catch rejection {
+      expect rejection.kind == :contradiction
     }
   }
 

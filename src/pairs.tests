@@ -1,5 +1,6 @@
 import random
 import ./decision { Decision }
+import ./generated { chain }
 
 fn seen(text: Str) -> Evaluation {
   (values, outcome) = text.cut(' ')
@@ -34,7 +35,7 @@ test "each condition gets the pair that was completed first" {
 expect find_pairs([]).all(pair => pair is none)
 
 test "half a million evaluations are searched without comparing every two" {
-  root = Decision.parse(chain("c", 19, "^")).expression
+  root = Decision.parse(chain(19, "^")).expression
   found = find_pairs(List.filled_by(1 << 19, inputs => root.evaluate(u64(inputs))))
   for condition in 0..19 {
     expect found[condition] == Pair { earlier: 0, later: 1 << condition }
@@ -63,10 +64,10 @@ test "the search finds the pairs that comparing every two evaluations does" {
 // These give few pairs or many, and skip nothing, a little or half of their conditions.
 fn shapes() -> List<Text> {
   [
-    chain("c", 12, "^"),
-    chain("c", 64, "^"),
-    "mode && {chain("a", 20, "^")} || !mode && {chain("b", 20, "^")}",
-    "({chain("a", 16, "^")} || {chain("b", 16, "^")}) && {chain("c", 16, "^")}",
+    chain(12, "^"),
+    chain(64, "^"),
+    "mode && {chain(20, "^", "a")} || !mode && {chain(20, "^", "b")}",
+    "({chain(16, "^", "a")} || {chain(16, "^", "b")}) && {chain(16, "^")}",
     List.filled_by(16, i => "(a{i} && b{i})").join("^"),
     List.filled_by(16, i => "a{i} && b{i} && c{i} && d{i}").join("||"),
   ]
@@ -76,8 +77,4 @@ fn exercise(source: Str, times: Size, seed: Int) -> List<Evaluation> {
   root = Decision.parse(source).expression
   var rng = random.new(seed)
   List.filled_by(times, _ => root.evaluate(rng.next()))
-}
-
-fn chain(prefix: Str, count: Size, operator: Str) -> Text {
-  List.filled_by(count, i => "{prefix}{i}").join(operator)
 }

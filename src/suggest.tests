@@ -1,6 +1,6 @@
 import ./decision { Decision }
 import ./expression { Operator }
-import ./generated { build, Step }
+import ./generated { build, chain, Step }
 import ./pairs { find_pairs }
 
 fn suggested(source: Str, chosen: Condition, known: [Evaluation] = []) -> Text {
@@ -12,8 +12,6 @@ fn suggested(source: Str, chosen: Condition, known: [Evaluation] = []) -> Text {
     :gave_up => "gave up"
   }
 }
-
-fn chain(count: Size, operator: Str) -> Text { List.filled_by(count, i => "c{i}").join(operator) }
 
 expect suggested("a", 0) == "F F / T T"
 expect suggested("a && (b || c)", 1) == "TFF F / TT- T"
