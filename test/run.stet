@@ -1,4 +1,5 @@
-// Runs the built server on real sockets, with many rigs and with each quota filled.
+// Runs the built server on real sockets, with many rigs and large inputs. Each check uploads its
+// own builds, so none needs another to have run.
 import exec
 import io
 import net
@@ -8,6 +9,14 @@ import time
 import server/listener { Connection }
 
 const batch_size = 200  // lines that are sent before their replies are read
+
+// An exhaustive test tries every combination of this many conditions, which is the most that one
+// run has room for. It leaves the others false.
+const exhausted = 16
+
+// A soak test reports one decision in more ways than a run has room for, so it takes two runs.
+const soak_size = 160_000
+
 const tokens = """
   reviewer 1 reviewer-0123456789abcdef
   rig 2 rig-0123456789abcdef
@@ -77,64 +86,66 @@ fn deepest_decisions(port: net.Port) {
 
 fn busy_decision(port: net.Port) {
   var ci = sign_in(port, "ci"), rig = sign_in(port, "rig")
-  check(edit ci, "DECISION full d {chain(64, "^")}", "OK c0 c1")
-  check(edit rig, "BEGIN full exhaustive", "OK")
-  send_all(edit rig, List.filled_by(65_536, inputs => parity_report("d", inputs)))
+  add_busy_parity(edit ci, edit rig, "busy")
+  check_listing(edit ci, "COVERAGE busy", 2, "busy 16/64")
+  check_listing(edit ci, "SHOW busy d", 65, "c0^c1")
+}
+
+// Uploads the decision `d`, and sends three runs that cover just its exhausted conditions.
+fn add_busy_parity(edit ci: Client, edit rig: Client, build: Str) {
+  check(edit ci, "DECISION {build} d {chain(64, "^")}", "OK c0 c1")
+  check(edit rig, "BEGIN {build} exhaustive", "OK")
+  send_all(edit rig, List.filled_by(1 << exhausted, inputs => parity_report("d", inputs)))
   check(edit rig, "END passed", "OK 1")
 
   // This differs from all of those in two conditions, so it covers neither.
-  send_all(edit rig, ["BEGIN full one-more", parity_report("d", 3 << 16)])
+  send_all(edit rig, ["BEGIN {build} two-more", parity_report("d", 0b11 << exhausted)])
   check(edit rig, "END passed", "OK 2")
-  send_all(edit rig, ["BEGIN full repeat", parity_report("d", 0)])
+  send_all(edit rig, ["BEGIN {build} repeat", parity_report("d", 0)])
   check(edit rig, "END passed", "OK 3")
-
-  check_listing(edit ci, "COVERAGE full", 2, "full 16/64")
-  check_listing(edit ci, "SHOW full d", 65, "c0^c1")
 }
 
-// This adds a second busy decision to that build. None of its evidence has reached `gate`.
+// The build has two busy decisions, and the runs that follow a suggestion report both.
 fn suggestions_for_busy_decisions(port: net.Port) {
   var ci = sign_in(port, "ci"), rig = sign_in(port, "rig")
-  check(edit ci, "DECISION full e {chain(17, "&")} && gate", "OK c0 c1")
-  check(edit rig, "BEGIN full exhaustive", "OK")
-  send_all(edit rig, List.filled_by(65_536, inputs => "EVAL e {letters(inputs, 17)}- F"))
+  add_busy_parity(edit ci, edit rig, "gated")
+  check(edit ci, "DECISION gated e {gated(17)}", "OK c0 c1")
+  check(edit rig, "BEGIN gated exhaustive", "OK")
+  send_all(edit rig, reports_that_skip_gate("e", 17, 1 << exhausted))
   check(edit rig, "END passed", "OK 4")
-
-  (shut, open) = ("{"T".repeat(17)}F F", "{"T".repeat(17)}T T")
-  check(edit ci, "SHOW full e", "OK 19")
-  for _ in 0..18 { ci.connection.skip_line() }
-  expect_line(edit ci, "gate uncovered {shut} needed / {open} needed")
+  (shut, open) = check_gate_suggestion(edit ci, "SHOW gated e", 17)
 
   // Two rigs send the first half at once. It covers nothing by itself.
   _ = tasks.map_index(2, _ => {
     var other = sign_in(port, "rig")
-    send_all(edit other, ["BEGIN full half", "EVAL e {shut}", "END passed"])
+    send_all(edit other, ["BEGIN gated half", "EVAL e {shut}", "END passed"])
   })
 
-  send_all(edit rig, ["BEGIN full mixed", "EVAL e {shut}", parity_report("d", 3 << 20)])
+  // The first of these reports of `d` covers nothing. The second lies between those of runs 1
+  // and 2.
+  (unpaired, between) =
+    (parity_report("d", 0b11_0000 << exhausted), parity_report("d", 1 << exhausted))
+  send_all(edit rig, ["BEGIN gated mixed", "EVAL e {shut}", unpaired])
   check(edit rig, "END passed", "OK 7")
-  send_all(edit rig, ["BEGIN full both", "EVAL e {open}", parity_report("d", 65_536)])
+  send_all(edit rig, ["BEGIN gated both", "EVAL e {open}", between])
   check(edit rig, "END passed", "OK 8")
-  check_listing(edit ci, "COVERAGE full", 3, "full 20/82")  // That's 18 of d's, and 2 of e's.
+  check_listing(edit ci, "COVERAGE gated", 3, "gated 20/82")  // That's 18 of d's, and 2 of e's.
 }
 
 // A test that's written for a suggestion also passes through the firmware's busiest decision.
 fn suggestions_beside_other_evidence(port: net.Port) {
   var ci = sign_in(port, "ci"), rig = sign_in(port, "rig")
-  send_all(edit ci, ["DECISION soak busy {chain(18, "&")} && gate", "DECISION soak alarm low"])
-  ordinary = List.filled_by(160_000, inputs => "EVAL busy {letters(inputs, 18)}- F")
-  send_all(edit rig, ["BEGIN soak first"] + ordinary[..65_536] + ["END passed"])
+  send_all(edit ci, ["DECISION soak busy {gated(18)}", "DECISION soak alarm low"])
+  (ordinary, half) = (reports_that_skip_gate("busy", 18, soak_size), soak_size / 2)
+  send_all(edit rig, ["BEGIN soak first"] + ordinary[..half] + ["END passed"])
 
-  for_low = ["BEGIN soak low", "EVAL alarm F F", "EVAL alarm T T", ordinary[65_536], "END passed"]
+  for_low = ["BEGIN soak low", "EVAL alarm F F", "EVAL alarm T T", ordinary[half], "END passed"]
   send_all(edit rig, for_low)
   check_listing(edit ci, "COVERAGE soak", 3, "soak 1/20")
 
-  (shut, open) = ("{"T".repeat(18)}F F", "{"T".repeat(18)}T T")
-  check(edit ci, "SHOW soak busy", "OK 20")
-  for _ in 0..19 { ci.connection.skip_line() }
-  expect_line(edit ci, "gate uncovered {shut} needed / {open} needed")
+  (shut, open) = check_gate_suggestion(edit ci, "SHOW soak busy", 18)
   send_all(edit rig, ["BEGIN soak gate", "EVAL busy {shut}", "EVAL busy {open}"])
-  send_all(edit rig, ordinary[65_536..] + ["END passed"])
+  send_all(edit rig, ordinary[half..] + ["END passed"])
 
   // `open` also pairs with FTT…T to cover c0.
   check_listing(edit ci, "COVERAGE soak", 3, "soak 3/20")
@@ -210,15 +221,23 @@ fn nightly_reruns(port: net.Port) {
   check_listing(edit ci, "LOG nightly 1000", 501, "1001 justified d500 a ")
 }
 
-// SIGN has to search the 160,000 evaluations in `soak`, and a rig is answered many times meanwhile.
+// SIGN has to search a soak test's evaluations, and a rig is answered many times meanwhile.
 fn signing_a_busy_build(port: net.Port) {
-  var rig = sign_in(port, "rig"), reviewer = sign_in(port, "reviewer")
-  send_all(edit reviewer, List.filled_by(17, i => "JUSTIFY soak busy c{i + 1} unreachable"))
-  check(edit rig, "BEGIN many t", "OK")
+  var ci = sign_in(port, "ci"), rig = sign_in(port, "rig"), reviewer = sign_in(port, "reviewer")
+  send_all(edit ci, ["DECISION release busy {gated(18)}", "DECISION next d {chain(64, "&&")}"])
+  for reports in reports_that_skip_gate("busy", 18, soak_size).chunks(soak_size / 2) {
+    send_all(edit rig, ["BEGIN release soak"] + reports + ["END passed"])
+  }
 
-  reviewer.connection.send("SIGN soak\n")
+  // This covers `gate` and c0, and the other conditions are justified.
+  (shut, open) = gate_pair(18)
+  send_all(edit rig, ["BEGIN release gate", "EVAL busy {shut}", "EVAL busy {open}", "END passed"])
+  send_all(edit reviewer, List.filled_by(17, i => "JUSTIFY release busy c{i + 1} unreachable"))
+  check(edit rig, "BEGIN next t", "OK")
+
+  reviewer.connection.send("SIGN release\n")
   for _ in 0..10 { check(edit rig, "EVAL d {"T".repeat(64)} T", "OK") }
-  check(edit rig, "LOG soak 17", "OK 0")
+  check(edit rig, "LOG release 17", "OK 0")
   check(edit rig, "END passed", "OK")
   expect_line(edit reviewer, "OK 18")
 }
@@ -277,6 +296,8 @@ fn largest_recall(port: net.Port) {
   check_listing(edit reviewer, recall_all, 2, "early 1 entry=2")
 }
 
+// ## Expressions and reports
+
 fn covering_runs(build: Str, count: Size) -> List<Text> {
   run: List<Text> = ["BEGIN {build} t", "EVAL d T T", "EVAL d F F", "END passed"]
   List.filled(count, run).join([])
@@ -291,6 +312,27 @@ fn parity_report(decision: Str, inputs: Size) -> Text {
 
 fn letters(inputs: Size, count: u8) -> Text {
   inputs.to_radix(2, count).replace("0", "F").replace("1", "T")
+}
+
+// ## A gated decision
+
+// `gate` is only evaluated when all of the `width` conditions before it are true.
+fn gated(width: u8) -> Text { "{chain(width, "&")} && gate" }
+
+fn reports_that_skip_gate(decision: Str, width: u8, count: Size) -> List<Text> {
+  List.filled_by(count, inputs => "EVAL {decision} {letters(inputs, width)}- F")
+}
+
+// The only pair that covers `gate`.
+fn gate_pair(width: u8) -> (Text, Text) { ("{"T".repeat(width)}F F", "{"T".repeat(width)}T T") }
+
+// Checks that this SHOW ends by asking for both halves of that pair, and returns them.
+fn check_gate_suggestion(edit client: Client, show: Str, width: u8) -> (Text, Text) {
+  (shut, open) = gate_pair(width)
+  check(edit client, show, "OK {width + 2}")
+  for _ in 0..=width { client.connection.skip_line() }
+  expect_line(edit client, "gate uncovered {shut} needed / {open} needed")
+  (shut, open)
 }
 
 // ## A client
