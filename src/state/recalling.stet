@@ -161,9 +161,9 @@ fn State.runs_in_doubt(self, rig: Str, since: Moment) -> RunsInDoubt fails Rejec
     run = row.value()
     if run.rig != rig { continue }
     is_known = true
-    if run.ended < since or not @is_standing(row.key(), run) { continue }
+    if run.ended < since { continue }
 
-    (build, number) = row.key()
+    (build, number) = @key_if_standing(row, run) else continue
     if @is_signed(build) {
       signed.get_or_insert(build, []).push(number)
       continue

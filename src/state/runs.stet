@@ -6,12 +6,20 @@ spec fn State.stands(self, key: (Name, RunNumber)) -> Bool {
   @runs.row(key) is some(run) and run.verdict is :passed and @withdrawals.row(key) is none
 }
 
-// This takes the run's row from a caller that has already read it.
-fn State.is_standing(self, key: (Name, RunNumber), run: Run) -> Bool {
-  proved require @runs.row(key) == run
-  claim result == @stands(key)
+// RECALL and SIGN may ask this of a million rows, and each read of a row's key or value takes time.
+// So it's given the run that they've read, reads only a passed run's key, and hands that back.
+inline fn State.key_if_standing(
+  self,
+  row: store.IterRow<(Name, RunNumber), Run>,
+  run: Run,
+) -> (Name, RunNumber)? {
+  proved require @runs.row(row.key()) == run
+  claim result == if @stands(row.key()) { some(row.key()) } else { none }
 
-  run.verdict is :passed and not @withdrawals.has(key)
+  if run.verdict is :failed { return none }
+
+  key = row.key()
+  if @withdrawals.has(key) { none } else { key }
 }
 
 pub fn State.is_withdrawn(self, build: Name, run: RunNumber) -> Bool {

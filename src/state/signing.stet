@@ -77,7 +77,7 @@ fn State.rejected_reports(self, build: Name) -> Int {
     prove done < keys.size and row.key() == keys[done]
     spec done += 1
     run = row.value()
-    if @is_standing(row.key(), run) { total += run.rejected }
+    if @key_if_standing(row, run) is not none { total += run.rejected }
   }
 
   total
