@@ -121,13 +121,13 @@ fn suggestions_for_busy_decisions(port: net.Port) {
     send_all(edit other, ["BEGIN gated half", "EVAL e {shut}", "END passed"])
   })
 
-  // The first of these reports of `d` covers nothing. The second lies between those of runs 1
-  // and 2.
-  (unpaired, between) =
-    (parity_report("d", 0b11_0000 << exhausted), parity_report("d", 1 << exhausted))
+  unpaired = parity_report("d", 0b11_0000 << exhausted)
   send_all(edit rig, ["BEGIN gated mixed", "EVAL e {shut}", unpaired])
   check(edit rig, "END passed", "OK 7")
-  send_all(edit rig, ["BEGIN gated both", "EVAL e {open}", between])
+
+  // This pairs with a report of run 1 and with that of run 2, so it covers two more conditions.
+  paired = parity_report("d", 0b01 << exhausted)
+  send_all(edit rig, ["BEGIN gated both", "EVAL e {open}", paired])
   check(edit rig, "END passed", "OK 8")
   check_listing(edit ci, "COVERAGE gated", 3, "gated 20/82")  // That's 18 of d's, and 2 of e's.
 }
